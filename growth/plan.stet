@@ -1,0 +1,67 @@
+// Works out, before anything grows, what it costs to choose each production.
+import graph
+import ./sizes { Finish, Production }
+
+// What a production uses up, beyond what was reserved for the placeholder that it replaces.
+//
+// One that needs no extra nodes may still lead back to its placeholder, as when a link splits into
+// two links. The node budget would never stop that, so it costs an idle step, unless it brings the
+// placeholder nearer to its smallest finish.
+pub data Cost { nodes: Size, idle_steps: Size }
+
+pub const free = Cost { nodes: 0, idle_steps: 0 }
+
+pub type Plan {
+  pub readonly productions: List<Production>,
+  pub readonly costs: List<Cost>,  // One for each production.
+  pub readonly smallest: List<Size>,  // The fewest nodes that each placeholder can turn into.
+  pub readonly candidates: List<List<Size>>,  // The productions that replace each placeholder.
+}
+
+pub data Unfinishable { placeholders: List<Size> }
+
+pub fn Plan.new(placeholder_count: Size, take productions: List<Production>) -> Plan {
+  finishes = finish_all(placeholder_count, productions)
+  smallest: List<Size> = finishes.map(finish => finish.size)
+  levels = levels_of(productions, smallest, finishes)
+  costs = productions.map(production => cost_of(production, smallest, levels))
+
+  var candidates = List.filled(placeholder_count, List<Size>())
+  for index, production in productions { candidates[production.placeholder].push(index) }
+
+  Plan { productions, costs, smallest, candidates }
+}
+
+fn finish_all(placeholder_count: Size, productions: [Production]) -> List<Finish> {
+  var finishes = List<Finish>(), placeholders = List<Size>()
+  for placeholder, found in sizes.smallest_finishes(placeholder_count, productions) {
+    if found is some(finish) { finishes.push(finish) } else { placeholders.push(placeholder) }
+  }
+
+  if not placeholders.is_empty() { fail Unfinishable { placeholders } }
+  finishes
+}
+
+// Ranks the placeholders so that a production with no extra nodes only leads to lower ones, unless
+// it's part of a loop of such productions. Within a loop, the one nearer to finishing is lower.
+fn levels_of(productions: [Production], smallest: [Size], finishes: [Finish]) -> List<Int> {
+  var successors = List.filled(finishes.size, List<Int>())
+  for production in productions {
+    if extra_nodes(production, smallest) > 0 { continue }
+    for hole in production.holes { successors[production.placeholder].push(hole) }
+  }
+
+  loops = graph.Graph.of_lists(successors).strongly_connected_components()
+  List.filled_by(finishes.size, at => Int(loops.labels[at]) * finishes.size + finishes[at].depth)
+}
+
+fn cost_of(production: Production, smallest: [Size], levels: [Int]) -> Cost {
+  nodes = extra_nodes(production, smallest)
+  descends = production.holes.all(hole => levels[hole] < levels[production.placeholder])
+  Cost { nodes, idle_steps: if nodes > 0 or descends { 0 } else { 1 } }
+}
+
+fn extra_nodes(production: Production, smallest: [Size]) -> Size {
+  size = production.nodes + production.holes.sum(hole => smallest[hole])
+  Size.of(size - smallest[production.placeholder]) else panic("no finish is below the smallest")
+}
