@@ -1,10 +1,13 @@
 // Works out the smallest way to finish each placeholder.
 
-// A rule, with all left out that has no bearing on size. Placeholders are numbered from 0.
+pub type Weight = u32 where it >= 1
+
+// A rule without its labels and connections. Placeholders are numbered from 0.
 pub data Production {
   placeholder: Size,  // The one that it replaces.
   nodes: Size,        // How many finished nodes its fragment has.
   holes: List<Size>,  // The placeholders in its fragment, whether they're nodes or edges.
+  weight: Weight = 1,
 }
 
 // The fewest nodes that a placeholder can turn into. `depth` is how many levels of replacement that

@@ -1,0 +1,64 @@
+// Chooses a production for every placeholder, while keeping room for all that are still open.
+import ./plan { Cost, Plan }
+
+// One of the holes in an earlier step's production.
+pub data Slot { step: Size, hole: Size }
+
+// One use of a production. Only the first step fills no slot.
+pub data Step { production: Size, fills: Slot? }
+
+pub data BudgetTooSmall { budget: Int, needed: Int }
+
+BudgetTooSmall is Shown {
+  fn text(self) -> Text {
+    "the budget is {@budget}, and the smallest graph's size is {@needed}"
+  }
+}
+
+// What's left to spend, once every open placeholder has had its smallest size reserved.
+pub data Room { nodes: Int, idle_steps: Int }
+
+type Opening { placeholder: Size, slot: Slot }
+
+// Returns the steps in the order that they were taken, beginning with the production `start`.
+pub fn derive<E>(plan: Plan, start: Size, limits: Room, draw: fn() -> u64 fails E) -> List<Step> {
+  needed = plan.smallest[plan.productions[start].placeholder] + plan.costs[start].nodes
+  if limits.nodes < needed { fail BudgetTooSmall { budget: limits.nodes, needed } }
+
+  var room = Room { ..limits, nodes: limits.nodes - needed }
+  var steps: List<Step> = [Step { production: start, fills: none }]
+  var open = openings(plan.productions[start].holes, 0)
+  while not open.is_empty() {
+    // Taking them in order would let the first placeholder spend all the room.
+    opening = open.swap_remove(Int(draw() % u64(open.size)))
+    production = choose(plan, opening.placeholder, room, draw())
+    room.nodes -= plan.costs[production].nodes
+    room.idle_steps -= plan.costs[production].idle_steps
+    open.append(openings(plan.productions[production].holes, steps.size))
+    steps.push(Step { production, fills: opening.slot })
+  }
+
+  steps
+}
+
+fn openings(holes: [Size], step: Size) -> List<Opening> {
+  List.filled_by(holes.size, hole => Opening {
+    placeholder: holes[hole],
+    slot: Slot { step, hole },
+  })
+}
+
+// Picks one of the productions that fit, in proportion to their weights.
+fn choose(plan: Plan, placeholder: Size, room: Room, number: u64) -> Size {
+  fitting = plan.candidates[placeholder].filter(index => room.fits(plan.costs[index]))
+  total = fitting.sum(index => Int(plan.productions[index].weight))
+  var ticket = Int(number % u64(total))
+  for index in fitting {
+    ticket -= plan.productions[index].weight
+    if ticket < 0 { return index }
+  }
+
+  panic("the ticket is below the total of the weights")
+}
+
+fn Room.fits(self, cost: Cost) -> Bool { cost.nodes <= @nodes and cost.idle_steps <= @idle_steps }
