@@ -47,19 +47,34 @@ Placeholder is Shown {
 pub data BadRule { rule: Text?, mistake: Mistake }
 
 pub type Mistake =
+  | repeated_rule_name
   | repeated_node(Text)
   | unknown_node(Text)
   | repeated_heir(Text)
   | repeated_label(Text)
+  | unknown_label(Text)
+  | too_large
 
 BadRule is Shown {
   fn text(self) -> Text {
     place = if @rule is some(name) { "rule \"{name}\"" } else { "the starting graph" }
     match @mistake {
+      :repeated_rule_name => "{place} has the same name as another rule"
       :repeated_node(name) => "{place} has two nodes named \"{name}\""
       :unknown_node(name) => "{place} has no node named \"{name}\""
       :repeated_heir(name) => "{place} lists \"{name}\" twice as an heir of the same edges"
       :repeated_label(label) => "{place} says twice which nodes inherit \"{label}\""
+      :unknown_label(label) => "{place} hands on \"{label}\", but no finished edge has that label"
+      :too_large => "{place} can't be finished in 2^56 nodes"
     }
+  }
+}
+
+// Every placeholder that has no rule, or whose rules all lead to one that can never finish.
+pub data NeverFinishes { placeholders: List<Placeholder> }
+
+NeverFinishes is Shown {
+  fn text(self) -> Text {
+    "these placeholders can never finish: {@placeholders.map(each => "{each}").join(", ")}"
   }
 }

@@ -1,5 +1,6 @@
 // Checks a rule's fragment, and turns its names into numbers.
 import ../rules { BadRule, EdgeRule, Mistake, NodeRule, Part, Placeholder }
+import ./sizes { Weight }
 
 // A node that a fragment can name: one of its finished nodes, one of its holes, or an end of the
 // edge that it replaces.
@@ -13,7 +14,10 @@ pub data Hole { part: Size, placeholder: Placeholder, ends: (Member, Member)? }
 pub data Heirs { usual: List<Member> = [], by_label: Map<Text, List<Member>> = Map() }
 
 pub data Template {
-  rule: Text?,  // The starting graph has none.
+  // The starting graph has no name, and replaces nothing.
+  rule: Text?,
+  replaces: Placeholder? = none,
+  weight: Weight = 1,
   nodes: List<FinishedNode> = [],
   edges: List<FinishedEdge> = [],
   holes: List<Hole> = [],
@@ -27,7 +31,8 @@ pub fn of_start(parts: [Part]) -> Template { Draft.new(none, parts, Map()).templ
 
 pub fn of_edge_rule(rule: EdgeRule) -> Template {
   ends = Map<Text, Member>.of_pairs([("from", :from), ("to", :to)])
-  Draft.new(rule.name, rule.fragment, ends).template
+  draft = Draft.new(rule.name, rule.fragment, ends)
+  Template { ..draft.template, replaces: :edge(rule.replaces), weight: rule.weight }
 }
 
 pub fn of_node_rule(rule: NodeRule) -> Template {
@@ -41,7 +46,13 @@ pub fn of_node_rule(rule: NodeRule) -> Template {
     heirs.by_label[label] = draft.heirs(names)
   }
 
-  Template { ..draft.template, incoming, outgoing }
+  Template {
+    ..draft.template,
+    replaces: :node(rule.replaces),
+    weight: rule.weight,
+    incoming,
+    outgoing,
+  }
 }
 
 // A template, and what each name in its fragment stands for.

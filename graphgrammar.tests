@@ -1,0 +1,74 @@
+// A rule that drops the placeholder's edges.
+fn rule(name: Str, replaces: Str, fragment: [Part]) -> NodeRule {
+  NodeRule { name, replaces, fragment, incoming: [], outgoing: [] }
+}
+
+fn trip() -> Grammar {
+  Grammar.new(
+    [
+      :node("home", "Home"),
+      :placeholder_node("goal", "Town"),
+      :placeholder_edge("home", "Way", "goal"),
+    ],
+    [rule("town", "Town", [:node("gate", "Gate"), :node("inn", "Inn")])],
+    [EdgeRule { name: "ferry", replaces: "Way", fragment: [:node("ferry", "Ferry")] }],
+  )
+}
+
+test "the smallest size counts what nodes and edges turn into" {
+  expect trip().smallest_size() == 4
+  expect trip().smallest_size_of(:node("Town")) == 2 and trip().smallest_size_of(:edge("Way")) == 1
+  expect trip().smallest_size_of(:edge("Town")) is none
+}
+
+test "each placeholder that can never finish is reported, even if the start doesn't lead to it" {
+  node_rules = [
+    rule("end", "Quest", [:node("a", "Win")]),
+    rule("maze", "Quest", [:placeholder_node("a", "Maze")]),
+    rule("deeper", "Maze", [:node("a", "Room"), :placeholder_node("b", "Maze")]),
+    rule("unused", "Camp", [:node("a", "Tent"), :placeholder_edge("a", "Quest", "a")]),
+  ]
+
+  _ = Grammar.new(
+    [:placeholder_node("a", each("Quest", "Maze"))],
+    node_rules,
+  ) catch NeverFinishes(e) {
+    expect "{e}" == `these placeholders can never finish: node "Maze", node "Camp", edge "Quest"`
+    return
+  }
+
+  expect false
+}
+
+test "two rules can't share a name" {
+  edge_rules = [EdgeRule { name: "a", replaces: "Way", fragment: [] }]
+  expect Grammar.new([], [rule("a", "Town", [])], edge_rules) fails BadRule {
+    rule: "a",
+    mistake: :repeated_rule_name,
+  }
+}
+
+test "heirs can't be given for a label that no finished edge has" {
+  start: List<Part> = [:node("a", "A"), :edge("a", "road", "a"), :placeholder_edge("a", "Way", "a")]
+  edge_rules = [EdgeRule { name: "nothing", replaces: "Way", fragment: [] }]
+  label = each("raod", "Way")
+  inheritance = each(Inheritance.incoming(label, []), Inheritance.outgoing(label, []))
+  town = NodeRule { ..rule("town", "Town", []), by_label: [inheritance] }
+  expect Grammar.new(start, [town], edge_rules) fails BadRule {
+    rule: "town",
+    mistake: :unknown_label(_),
+  }
+}
+
+test "a rule that no budget could finish is refused" {
+  var node_rules: List<NodeRule> = [rule("r0", "0", [:node("a", "A")])]
+  for n in 1..80 {
+    half = "{n - 1}"
+    node_rules.push(rule("r{n}", "{n}", [
+      :placeholder_node("a", half),
+      :placeholder_node("b", half),
+    ]))
+  }
+
+  expect Grammar.new([], node_rules) fails BadRule { rule: "r57", mistake: :too_large }
+}
