@@ -3,6 +3,8 @@
 
 pub module
 
+import ./growth/assembly
+import ./growth/derivation { Room }
 import ./growth/plan { Plan, Unfinishable }
 import ./growth/sizes { Production, TooLarge }
 import ./growth/template { Template }
@@ -17,6 +19,12 @@ pub type Placeholder = rules.Placeholder
 pub type BadRule = rules.BadRule
 pub type Mistake = rules.Mistake
 pub type NeverFinishes = rules.NeverFinishes
+pub type BudgetTooSmall = derivation.BudgetTooSmall
+
+pub type Graph = assembly.Graph
+pub type Node = assembly.Node
+pub type Origin = assembly.Origin
+pub type Replacement = assembly.Replacement
 
 // A starting graph and its rules, in which every placeholder is known to be able to finish.
 //
@@ -58,6 +66,21 @@ pub fn Grammar.smallest_size(self) -> Size { @plan.smallest[@numbers.size] }
 // an edge, that doesn't count its two ends.
 pub fn Grammar.smallest_size_of(self, placeholder: Placeholder) -> Size? {
   @plan.smallest[try @numbers.get(placeholder)]
+}
+
+// Grows a finished graph of at most `budget` nodes. `draw` supplies the random numbers, two for
+// each replacement, and the same numbers always give the same graph.
+//
+// An idle step is one that adds no nodes and could be repeated forever, such as splitting a link
+// into two links. There are at most `max_idle_steps` of those, or else at most `budget`.
+pub fn Grammar.grow<E>(
+  self,
+  budget: Int,
+  draw: fn() -> u64 fails E,
+  max_idle_steps: Size? = none,
+) -> Graph fails BudgetTooSmall | E {
+  limits = Room { nodes: budget, idle_steps: max_idle_steps else budget }
+  assembly.assemble(@templates, derivation.derive(@plan, 0, limits, draw))
 }
 
 // The history refers to rules by name.

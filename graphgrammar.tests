@@ -72,3 +72,52 @@ test "a rule that no budget could finish is refused" {
 
   expect Grammar.new([], node_rules) fails BadRule { rule: "r57", mistake: :too_large }
 }
+
+fn tower() -> Grammar {
+  Grammar.new(
+    [:node("door", "Door"), :placeholder_node("rest", "Tower")],
+    [
+      rule("floor", "Tower", [:node("a", "Floor"), :placeholder_node("b", "Tower")]),
+      rule("again", "Tower", [:placeholder_node("a", "Tower")]),
+      rule("roof", "Tower", [:node("a", "Roof")]),
+    ],
+  )
+}
+
+test "the history says what grew from what" {
+  grown = tower().grow(3, () => 0)
+  expect grown.nodes.map(node => node.label) == ["Door", "Floor", "Roof"]
+  expect grown.history[0] == Replacement {
+    rule: "floor",
+    replaced: :node("Tower"),
+    origin: Origin { step: none, part: 1 },
+  }
+
+  expect grown.history[1].origin == Origin { step: 0, part: 1 }
+  expect grown.lineage(grown.nodes[0].origin).is_empty()
+  rules_used = grown.lineage(grown.nodes[2].origin).map(step => grown.history[step].rule)
+  expect rules_used == ["floor", "again", "again", "again", "roof"]
+}
+
+test "the caller can set the number of idle steps" {
+  count: Size = each(0, 1, 50)
+  grown = tower().grow(2, () => 0, max_idle_steps: count)
+  expect grown.history.count(step => step.rule == "again") == count
+}
+
+data OutOfNumbers {}
+
+test "a budget that's too small is refused before any number is drawn" {
+  expect tower()
+    .grow(each(Int.min_value(), -1, 0, 1), () => fail OutOfNumbers {}) fails BudgetTooSmall {
+      needed: 2,
+      ..,
+    }
+
+  expect tower().grow(2, () => fail OutOfNumbers {}) fails OutOfNumbers {}
+}
+
+test "the extreme budgets and numbers work" {
+  expect Grammar.new([]).grow(0, () => 0).nodes.is_empty()
+  expect tower().grow(Int.max_value(), () => u64.max_value() - 1).nodes.size == 2
+}

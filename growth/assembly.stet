@@ -1,0 +1,56 @@
+// Turns the steps of a derivation into a graph and its history.
+import ../rules { Placeholder }
+import ./derivation { Step }
+import ./template { Template }
+
+// Where something was written. `step` is the position in the history of the replacement that made
+// it, or none for the starting graph. `part` is its position in that fragment.
+pub data Origin { step: Size?, part: Size }
+
+pub data Node { label: Text, origin: Origin }
+
+// One use of a rule. `origin` is where the placeholder that it replaced came from.
+pub data Replacement { rule: Text, replaced: Placeholder, origin: Origin }
+
+// A finished graph. Its history is in the order that the rules were chosen.
+pub type Graph { pub readonly nodes: List<Node>, pub readonly history: List<Replacement> }
+
+// Returns the positions in the history of the replacements that led to something, earliest first.
+pub fn Graph.lineage(self, origin: Origin) -> List<Size> {
+  var steps = List<Size>(), next = origin.step
+  while next is some(step) {
+    steps.push(step)
+    next = @history[step].origin.step
+  }
+
+  steps.reversed()
+}
+
+pub fn assemble(templates: [Template], steps: [Step]) -> Graph {
+  var nodes = List<Node>()
+  for at, step in steps {
+    for node in templates[step.production].nodes {
+      nodes.push(Node { label: node.label, origin: origin_in(at, node.part) })
+    }
+  }
+
+  Graph { nodes, history: history_of(templates, steps) }
+}
+
+fn history_of(templates: [Template], steps: [Step]) -> List<Replacement> {
+  var history = List<Replacement>()
+  for step in steps[1..] {
+    slot = step.fills else panic("each step after the start fills a slot")
+    rule = templates[step.production].rule else panic("the start is only used once")
+    hole = templates[steps[slot.step].production].holes[slot.hole]
+    origin = origin_in(slot.step, hole.part)
+    history.push(Replacement { rule, replaced: hole.placeholder, origin })
+  }
+
+  history
+}
+
+// A derivation's first step is the starting graph, which the history leaves out.
+fn origin_in(step: Size, part: Size) -> Origin {
+  Origin { step: if step == 0 { none } else { step - 1 }, part }
+}
