@@ -23,6 +23,7 @@ pub type BudgetTooSmall = derivation.BudgetTooSmall
 
 pub type Graph = assembly.Graph
 pub type Node = assembly.Node
+pub type Edge = assembly.Edge
 pub type Origin = assembly.Origin
 pub type Replacement = assembly.Replacement
 

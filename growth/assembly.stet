@@ -2,6 +2,7 @@
 import ../rules { Placeholder }
 import ./derivation { Step }
 import ./template { Template }
+import ./wiring { Wire }
 
 // Where something was written. `step` is the position in the history of the replacement that made
 // it, or none for the starting graph. `part` is its position in that fragment.
@@ -9,11 +10,18 @@ pub data Origin { step: Size?, part: Size }
 
 pub data Node { label: Text, origin: Origin }
 
+// `from` and `to` are positions in the graph's nodes. An inherited edge keeps its origin.
+pub data Edge { from: Size, label: Text, to: Size, origin: Origin }
+
 // One use of a rule. `origin` is where the placeholder that it replaced came from.
 pub data Replacement { rule: Text, replaced: Placeholder, origin: Origin }
 
 // A finished graph. Its history is in the order that the rules were chosen.
-pub type Graph { pub readonly nodes: List<Node>, pub readonly history: List<Replacement> }
+pub type Graph {
+  pub readonly nodes: List<Node>,
+  pub readonly edges: List<Edge>,
+  pub readonly history: List<Replacement>,
+}
 
 // Returns the positions in the history of the replacements that led to something, earliest first.
 pub fn Graph.lineage(self, origin: Origin) -> List<Size> {
@@ -27,14 +35,28 @@ pub fn Graph.lineage(self, origin: Origin) -> List<Size> {
 }
 
 pub fn assemble(templates: [Template], steps: [Step]) -> Graph {
-  var nodes = List<Node>()
+  var nodes = List<Node>(), nodes_of = List.filled(steps.size, List<Size>())
   for at, step in steps {
     for node in templates[step.production].nodes {
+      nodes_of[at].push(nodes.size)
       nodes.push(Node { label: node.label, origin: origin_in(at, node.part) })
     }
   }
 
-  Graph { nodes, history: history_of(templates, steps) }
+  edges = edges_of(wiring.connect(templates, steps, nodes_of))
+  Graph { nodes, edges, history: history_of(templates, steps) }
+}
+
+fn edges_of(wires: [Wire]) -> List<Edge> {
+  var edges = List<Edge>()
+  for wire in wires {
+    origin = origin_in(wire.step, wire.part)
+    for from in wire.sources {
+      for to in wire.targets { edges.push(Edge { from, label: wire.label, to, origin }) }
+    }
+  }
+
+  edges
 }
 
 fn history_of(templates: [Template], steps: [Step]) -> List<Replacement> {
