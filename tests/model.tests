@@ -1,0 +1,223 @@
+// Grows random grammars, and repeats each history by rewriting a graph in the plainest way.
+import graphgrammar { EdgeRule, Grammar, Graph, Inheritance, NodeRule, Origin, Part }
+import random { Rng }
+
+// A node and an edge placeholder share the label P, and a finished edge and a placeholder share x.
+const node_placeholders: List<Text> = ["P", "Q", "R"]
+const edge_placeholders: List<Text> = ["P", "x"]
+const edge_labels: List<Text> = ["x", "y"]
+
+data Rules { start: List<Part>, nodes: List<NodeRule> = [], edges: List<EdgeRule> = [] }
+
+fn pick(edit rng: Rng, texts: [Text]) -> Text { texts[rng.below(texts.size)] }
+
+fn some_of(edit rng: Rng, names: [Text]) -> List<Text> {
+  rng.sample(names, rng.choice([0, 1, 1, 1, 1, 2, 2]) else panic("the list isn't empty"))
+}
+
+fn random_names(edit rng: Rng) -> List<Text> { List.filled_by(rng.below(4), n => "n{n}") }
+
+fn random_fragment(edit rng: Rng, names: [Text], ends: [Text], open_share: F64) -> List<Part> {
+  var parts = List<Part>()
+  for name in names {
+    is_open = rng.chance(open_share)
+    parts.push(
+      if is_open {
+        :placeholder_node(name, pick(edit rng, node_placeholders))
+      } else {
+        :node(name, "N{rng.below(9)}")
+      }
+    )
+  }
+
+  all = names + ends
+  for _ in 0..if all.is_empty() { 0 } else { rng.below(6) } {
+    (source, target) = (pick(edit rng, all), pick(edit rng, all))
+    if rng.chance(open_share / 2.0) {
+      parts.push(:placeholder_edge(source, pick(edit rng, edge_placeholders), target))
+    } else {
+      parts.push(:edge(source, pick(edit rng, edge_labels), target))
+    }
+  }
+
+  rng.shuffle(edit parts)
+  parts
+}
+
+// Each placeholder's last rule has no placeholders in it, so the grammar is always accepted.
+fn random_rules(edit rng: Rng) -> Rules {
+  var rules = Rules { start: random_fragment(edit rng, ["a", "b", "c"], [], 0.8) }
+  rules.start.extend([:edge("a", "x", "b"), :edge("b", "y", "c")])
+  for turn, open_share in [0.7, 0.5, 0.0] {
+    for replaces in node_placeholders {
+      names = random_names(edit rng)
+      var by_label = List<Inheritance>()
+      for label in edge_labels {
+        if rng.chance(0.3) { by_label.push(:incoming(label, some_of(edit rng, names))) }
+        if rng.chance(0.3) { by_label.push(:outgoing(label, some_of(edit rng, names))) }
+      }
+
+      rules.nodes.push(NodeRule {
+        name: "node {replaces} {turn}",
+        replaces,
+        fragment: random_fragment(edit rng, names, [], open_share),
+        incoming: some_of(edit rng, names),
+        outgoing: some_of(edit rng, names),
+        by_label,
+        weight: u32(5 - 2 * turn),
+      })
+    }
+
+    for replaces in edge_placeholders {
+      fragment = random_fragment(edit rng, random_names(edit rng), ["from", "to"], open_share)
+      rules.edges.push(EdgeRule { name: "edge {replaces} {turn}", replaces, fragment })
+    }
+  }
+
+  rules
+}
+
+// A graph that may still have placeholders. A node is known by its origin.
+data Dot { origin: Origin, label: Text, is_open: Bool }
+data Line { origin: Origin, label: Text, is_open: Bool, from: Origin, to: Origin }
+data Sketch { dots: List<Dot> = [], lines: List<Line> = [] }
+
+// Adds a fragment, and returns the node that each name stands for.
+fn Sketch.paste(
+  edit self,
+  step: Size?,
+  parts: [Part],
+  take ends: Map<Text, Origin>,
+) -> Map<Text, Origin> {
+  var named = ends
+  for at, part in parts {
+    if part is :node(name, label) | :placeholder_node(name, label) {
+      named[name] = Origin { step, part: at }
+      @dots.push(Dot { origin: named[name], label, is_open: part is :placeholder_node(_, _) })
+    }
+  }
+
+  for at, part in parts {
+    if part is :edge(source, label, target) | :placeholder_edge(source, label, target) {
+      is_open = part is :placeholder_edge(_, _, _)
+      origin = Origin { step, part: at }
+      @lines.push(Line { origin, label, is_open, from: named[source], to: named[target] })
+    }
+  }
+
+  named
+}
+
+fn Sketch.replace_edge(edit self, line: Line, step: Size, rule: EdgeRule) {
+  @lines.retain(other => other != line)
+  _ = @paste(step, rule.fragment, Map.of_pairs([("from", line.from), ("to", line.to)]))
+}
+
+fn Sketch.replace_node(edit self, dot: Dot, step: Size, rule: NodeRule) {
+  @dots.retain(other => other != dot)
+  named = @paste(step, rule.fragment, Map())
+  var lines = List<Line>()
+  for line in @lines {
+    var incoming = rule.incoming, outgoing = rule.outgoing
+    for inheritance in rule.by_label {
+      if inheritance is :incoming(label, names) and label == line.label { incoming = names }
+      if inheritance is :outgoing(label, names) and label == line.label { outgoing = names }
+    }
+
+    for from in if line.from == dot.origin {
+      outgoing.map(name => named[name])
+    } else {
+      [line.from]
+    } {
+      for to in if line.to == dot.origin { incoming.map(name => named[name]) } else { [line.to] } {
+        lines.push(Line { ..line, from, to })
+      }
+    }
+  }
+
+  @lines = lines
+}
+
+// Replaces placeholders as the history says, edges first, until there are none.
+fn replayed(rules: Rules, grown: Graph) -> Sketch {
+  var sketch = Sketch {}
+  _ = sketch.paste(none, rules.start, Map())
+  for _ in grown.history {
+    open_line = sketch.lines.first_where(line => line.is_open)
+    open_dot = sketch.dots.first_where(dot => dot.is_open)
+    origin = open_line?.origin else open_dot?.origin else panic("the history has too many steps")
+    step = grown.history.find_where(each => each.origin == origin) else panic("one is left open")
+    entry = grown.history[step]
+    expect (origin.step else -1) < step
+    if open_line is some(line) {
+      rule = rules.edges.first_where(each => each.name == entry.rule) else panic("no edge rule")
+      expect rule.replaces == line.label and entry.replaced == :edge(line.label)
+      sketch.replace_edge(line, step, rule)
+    } else if open_dot is some(dot) {
+      rule = rules.nodes.first_where(each => each.name == entry.rule) else panic("no node rule")
+      expect rule.replaces == dot.label and entry.replaced == :node(dot.label)
+      sketch.replace_node(dot, step, rule)
+    }
+  }
+
+  sketch
+}
+
+fn check_growth(seed: Int, spare: Size) -> Graph {
+  var rng = random.new(seed)
+  rules = random_rules(edit rng)
+  grammar = Grammar.new(rules.start, rules.nodes, rules.edges)
+  budget = grammar.smallest_size() + spare
+  grown = grammar.grow(budget, () => rng.next())
+  expect grammar.smallest_size() <= grown.nodes.size <= budget
+
+  sketch = replayed(rules, grown)
+  dots = grown.nodes.map(node => Dot { origin: node.origin, label: node.label, is_open: false })
+  lines = grown.edges.map(edge => {
+    (source, target) = (grown.nodes[edge.from].origin, grown.nodes[edge.to].origin)
+    Line { origin: edge.origin, label: edge.label, is_open: false, from: source, to: target }
+  })
+
+  expect dots.size == sketch.dots.size and Set.of(dots) == Set.of(sketch.dots)
+  expect lines.size == sketch.lines.size and Set.of(lines) == Set.of(sketch.lines)
+  grown
+}
+
+type Spare = Int where 0 <= it <= 40
+
+test "repeating the history by hand gives the same finished graph" (seed: Int, spare: Spare) {
+  _ = check_growth(seed, spare)
+}
+
+test "the random grammars grow graphs that are worth comparing" {
+  graphs = List.filled_by(200, seed => check_growth(seed, 30))
+  expect graphs.count(grown => grown.history.size >= 10 and grown.edges.size >= 10) >= 100
+}
+
+// Writes a binary tree as the rules that made it, from left to right.
+fn shape(grown: Graph, origin: Origin) -> Text {
+  step = grown.history.find_where(each => each.origin == origin) else panic("one is left open")
+  if grown.history[step].rule == "leaf" { return "." }
+  "({shape(grown, Origin { step, part: 1 })}{shape(grown, Origin { step, part: 2 })})"
+}
+
+test "every graph that fits the budget can be grown" {
+  leaf = NodeRule {
+    name: "leaf",
+    replaces: "T",
+    fragment: [:node("a", "A")],
+    incoming: [],
+    outgoing: [],
+  }
+
+  fragment: List<Part> = [:node("a", "A"), :placeholder_node("b", "T"), :placeholder_node("c", "T")]
+  grammar =
+    Grammar.new([:placeholder_node("a", "T")], [leaf, NodeRule { ..leaf, name: "fork", fragment }])
+  var rng = random.new(1), shapes = Set<Text>()
+  budget = each(9, 10)
+  for _ in 0..5000 {
+    shapes.add(shape(grammar.grow(budget, () => rng.next()), Origin { step: none, part: 0 }))
+  }
+
+  expect shapes.size == 1 + 1 + 2 + 5 + 14  // These are the numbers of trees with 0 to 4 forks.
+}
