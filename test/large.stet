@@ -1,0 +1,94 @@
+// Grows large graphs in the shapes that would show deep recursion or quadratic time.
+import graphgrammar { EdgeRule, Grammar, Graph, NodeRule, Part }
+import random
+
+const budget = 1_000_000
+const nearly_always = 4_000_000_000
+
+data WrongSize { shape: Text, nodes: Size, edges: Size }
+
+fn node_rule(name: Str, replaces: Str, fragment: [Part], weight: u32 = 1) -> NodeRule {
+  NodeRule { name, replaces, fragment, incoming: ["a"], outgoing: ["a"], weight }
+}
+
+// The hub is replaced a million times, and each time hands on all the spokes so far.
+fn star() -> Grammar {
+  spoke: List<Part> = [:placeholder_node("a", "Hub"), :node("b", "Rim"), :edge("b", "to", "a")]
+  Grammar.new(
+    [:placeholder_node("a", "Hub")],
+    [node_rule("spoke", "Hub", spoke, nearly_always), node_rule("hub", "Hub", [:node("a", "Hub")])],
+  )
+}
+
+// Half a million placeholders are open at once.
+fn path() -> Grammar {
+  halves: List<Part> = [
+    :placeholder_edge("from", "Link", "a"),
+    :node("a", "Joint"),
+    :placeholder_edge("a", "Link", "to"),
+  ]
+
+  Grammar.new(
+    [:node("a", "End"), :node("b", "End"), :placeholder_edge("a", "Link", "b")],
+    [],
+    [
+      EdgeRule { name: "split", replaces: "Link", fragment: halves, weight: nearly_always },
+      EdgeRule { name: "wire", replaces: "Link", fragment: [:edge("from", "wire", "to")] },
+    ],
+  )
+}
+
+// No step adds a node, so only the limit on idle steps ends this.
+fn bundle() -> Grammar {
+  twice: List<Part> = [
+    :placeholder_edge("from", "Link", "to"),
+    :placeholder_edge("from", "Link", "to"),
+  ]
+  Grammar.new(
+    [:node("a", "End"), :node("b", "End"), :placeholder_edge("a", "Link", "b")],
+    [],
+    [
+      EdgeRule { name: "double", replaces: "Link", fragment: twice, weight: nearly_always },
+      EdgeRule { name: "wire", replaces: "Link", fragment: [:edge("from", "wire", "to")] },
+    ],
+  )
+}
+
+// Each placeholder needs the next, which is the worst order for working out their sizes.
+fn many_rules(count: Size) -> Grammar {
+  rules = List.filled_by(count, n => {
+    fragment: List<Part> = [
+      :node("a", "A"),
+      :placeholder_node("b", "{n + 1}"),
+      :edge("a", "to", "b"),
+    ]
+    node_rule("{n}", "{n}", fragment)
+  })
+
+  Grammar.new(
+    [:placeholder_node("a", "0")],
+    rules + [node_rule("end", "{count}", [:node("a", "A")])],
+  )
+}
+
+fn check(
+  shape: Str,
+  make: fn() -> Grammar fails graphgrammar.BadRule | graphgrammar.NeverFinishes,
+  nodes: Size,
+  edges: Size,
+) {
+  began = Clock.monotonic()
+  var rng = random.new(1)
+  grown = make().grow(budget, () => rng.next())
+  Console.print("{shape}: {grown.history.size} replacements in {Clock.monotonic() - began}")
+  if grown.nodes.size != nodes or grown.edges.size != edges {
+    fail WrongSize { shape, nodes: grown.nodes.size, edges: grown.edges.size }
+  }
+}
+
+fn main() {
+  check("star", star, budget, budget - 1)
+  check("path", path, budget, budget - 1)
+  check("bundle", bundle, 2, budget + 1)
+  check("many rules", () => many_rules(100_000), 100_001, 100_000)
+}
