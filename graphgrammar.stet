@@ -32,6 +32,8 @@ pub type Replacement = assembly.Replacement
 // The templates and the plan's productions are in the same order, with the starting graph first.
 // That's treated as the only rule for one more placeholder, which has the last number.
 pub type Grammar { templates: List<Template>, numbers: Map<Placeholder, Size>, plan: Plan }
+  claim @templates.size == @plan.productions.size
+  claim every index, each in @templates { each.nodes.size == @plan.productions[index].nodes }
 
 // Checks the rules, and works out the smallest way to finish each placeholder.
 pub fn Grammar.new(
@@ -80,6 +82,8 @@ pub fn Grammar.grow<E>(
   draw: fn() -> u64 fails E,
   max_idle_steps: Size? = none,
 ) -> Graph fails BudgetTooSmall | E {
+  claim if succeeds { result.nodes.size <= budget }
+
   limits = Room { nodes: budget, idle_steps: max_idle_steps else budget }
   assembly.assemble(@templates, derivation.derive(@plan, 0, limits, draw))
 }

@@ -35,6 +35,8 @@ pub fn Graph.lineage(self, origin: Origin) -> List<Size> {
 }
 
 pub fn assemble(templates: [Template], steps: [Step]) -> Graph {
+  claim result.nodes.size == steps.sum(step => templates.get(step.production)?.nodes.size else 0)
+
   var nodes = List<Node>(), nodes_of = List.filled(steps.size, List<Size>())
   for at, step in steps {
     for node in templates[step.production].nodes {

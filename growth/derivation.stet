@@ -1,5 +1,5 @@
 // Chooses a production for every placeholder, while keeping room for all that are still open.
-import ./plan { Cost, Plan }
+import ./plan { Cost, Plan, reserved }
 
 // One of the holes in an earlier step's production.
 pub data Slot { step: Size, hole: Size }
@@ -22,6 +22,12 @@ type Opening { placeholder: Size, slot: Slot }
 
 // Returns the steps in the order that they were taken, beginning with the production `start`.
 pub fn derive<E>(plan: Plan, start: Size, limits: Room, draw: fn() -> u64 fails E) -> List<Step> {
+  claim if succeeds {
+    every step in result { step.production < plan.productions.size }
+  }
+
+  claim if succeeds { nodes_made(plan, result) <= limits.nodes }
+
   needed = plan.smallest[plan.productions[start].placeholder] + plan.costs[start].nodes
   if limits.nodes < needed { fail BudgetTooSmall { budget: limits.nodes, needed } }
 
@@ -29,6 +35,12 @@ pub fn derive<E>(plan: Plan, start: Size, limits: Room, draw: fn() -> u64 fails 
   var steps: List<Step> = [Step { production: start, fills: none }]
   var open = openings(plan.productions[start].holes, 0)
   while not open.is_empty() {
+    invariant every step in steps { step.production < plan.productions.size }
+
+    // Each node of the budget has been made, is reserved for an open placeholder, or is spare.
+    invariant room.nodes >= 0
+    invariant nodes_made(plan, steps) + nodes_reserved(plan, open) + room.nodes == limits.nodes
+
     // Taking them in order would let the first placeholder spend all the room.
     opening = open.swap_remove(Int(draw() % u64(open.size)))
     production = choose(plan, opening.placeholder, room, draw())
@@ -42,6 +54,8 @@ pub fn derive<E>(plan: Plan, start: Size, limits: Room, draw: fn() -> u64 fails 
 }
 
 fn openings(holes: [Size], step: Size) -> List<Opening> {
+  claim result.map(opening => opening.placeholder) == holes
+
   List.filled_by(holes.size, hole => Opening {
     placeholder: holes[hole],
     slot: Slot { step, hole },
@@ -50,6 +64,9 @@ fn openings(holes: [Size], step: Size) -> List<Opening> {
 
 // Picks one of the productions that fit, in proportion to their weights.
 fn choose(plan: Plan, placeholder: Size, room: Room, number: u64) -> Size {
+  claim result < plan.productions.size and plan.productions[result].placeholder == placeholder
+  claim plan.costs[result].nodes <= room.nodes and plan.costs[result].idle_steps <= room.idle_steps
+
   fitting = plan.candidates[placeholder].filter(index => room.fits(plan.costs[index]))
   total = fitting.sum(index => Int(plan.productions[index].weight))
   var ticket = Int(number % u64(total))
@@ -62,3 +79,11 @@ fn choose(plan: Plan, placeholder: Size, room: Room, number: u64) -> Size {
 }
 
 fn Room.fits(self, cost: Cost) -> Bool { cost.nodes <= @nodes and cost.idle_steps <= @idle_steps }
+
+pub spec fn nodes_made(plan: Plan, steps: [Step]) -> Int {
+  steps.sum(step => plan.productions.get(step.production)?.nodes else 0)
+}
+
+spec fn nodes_reserved(plan: Plan, open: [Opening]) -> Int {
+  open.sum(opening => reserved(plan.smallest, opening.placeholder))
+}

@@ -17,10 +17,38 @@ pub type Plan {
   pub readonly smallest: List<Size>,  // The fewest nodes that each placeholder can turn into.
   pub readonly candidates: List<List<Size>>,  // The productions that replace each placeholder.
 }
+  claim @costs.size == @productions.size and @candidates.size == @smallest.size
+  claim every production in @productions { is_within(production, @smallest.size) }
+  // A production's cost is just what it needs beyond the smallest size of what it replaces.
+  claim every index, production in @productions {
+    reserved(@smallest, production.placeholder) + @costs[index].nodes
+      == least_size(production, @smallest)
+  }
+  claim every placeholder, indexes in @candidates {
+    every index in indexes {
+      index < @productions.size and @productions[index].placeholder == placeholder
+    }
+  }
+
+pub spec fn is_within(production: Production, count: Int) -> Bool {
+  production.placeholder < count and every hole in production.holes { hole < count }
+}
+
+pub spec fn reserved(smallest: [Size], placeholder: Size) -> Int {
+  smallest.get(placeholder) else 0
+}
+
+pub spec fn least_size(production: Production, smallest: [Size]) -> Int {
+  production.nodes + production.holes.sum(hole => reserved(smallest, hole))
+}
 
 pub data Unfinishable { placeholders: List<Size> }
 
 pub fn Plan.new(placeholder_count: Size, take productions: List<Production>) -> Plan {
+  claim if succeeds {
+    result.productions == old productions and result.smallest.size == placeholder_count
+  }
+
   finishes = finish_all(placeholder_count, productions)
   smallest: List<Size> = finishes.map(finish => finish.size)
   levels = levels_of(productions, smallest, finishes)
@@ -33,6 +61,8 @@ pub fn Plan.new(placeholder_count: Size, take productions: List<Production>) -> 
 }
 
 fn finish_all(placeholder_count: Size, productions: [Production]) -> List<Finish> {
+  claim if succeeds { result.size == placeholder_count }
+
   var finishes = List<Finish>(), placeholders = List<Size>()
   for placeholder, found in sizes.smallest_finishes(placeholder_count, productions) {
     if found is some(finish) { finishes.push(finish) } else { placeholders.push(placeholder) }
@@ -62,6 +92,9 @@ fn cost_of(production: Production, smallest: [Size], levels: [Int]) -> Cost {
 }
 
 fn extra_nodes(production: Production, smallest: [Size]) -> Size {
+  claim is_within(production, smallest.size)
+  claim reserved(smallest, production.placeholder) + result == least_size(production, smallest)
+
   size = production.nodes + production.holes.sum(hole => smallest[hole])
   Size.of(size - smallest[production.placeholder]) else panic("no finish is below the smallest")
 }

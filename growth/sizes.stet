@@ -25,6 +25,8 @@ type Offer { placeholder: Size, finish: Finish }
 // all of its holes are settled. No offer is smaller than any of those holes, so the smallest offer
 // that's waiting can't be beaten later.
 pub fn smallest_finishes(placeholder_count: Size, productions: [Production]) -> List<Finish?> {
+  claim if succeeds { result.size == placeholder_count }
+
   var finishes = List<Finish?>.filled(placeholder_count, none)
   var unsettled_holes = productions.map(production => production.holes.size)
   var users = List.filled(placeholder_count, List<Size>()), offers = Heap<Offer>()

@@ -1,0 +1,16 @@
+// This file is only here for its proofs, and the package's users can't import it.
+import ./graphgrammar { Grammar, Graph }
+
+pub data OutOfNumbers {}
+
+// `grow` is proved for the closures that it's given, and this one may return any numbers, or fail.
+pub fn grow_from(grammar: Grammar, budget: Int, numbers: [u64], max_idle_steps: Size?) -> Graph {
+  claim if succeeds { result.nodes.size <= budget }
+
+  var used = 0
+  grammar.grow(budget, () => {
+    number = numbers.get(used) else fail OutOfNumbers {}
+    used += 1
+    number
+  }, max_idle_steps)
+}
