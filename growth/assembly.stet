@@ -22,6 +22,8 @@ pub type Graph {
   pub readonly edges: List<Edge>,
   pub readonly history: List<Replacement>,
 }
+  // No edge dangles.
+  claim every edge in @edges { edge.from < @nodes.size and edge.to < @nodes.size }
 
 // Returns the positions in the history of the replacements that led to something, earliest first.
 pub fn Graph.lineage(self, origin: Origin) -> List<Size> {
@@ -39,17 +41,25 @@ pub fn assemble(templates: [Template], steps: [Step]) -> Graph {
 
   var nodes = List<Node>(), nodes_of = List.filled(steps.size, List<Size>())
   for at, step in steps {
+    invariant every made in nodes_of { wiring.are_below(made, nodes.size) }
+
     for node in templates[step.production].nodes {
+      invariant every made in nodes_of { wiring.are_below(made, nodes.size) }
+
       nodes_of[at].push(nodes.size)
       nodes.push(Node { label: node.label, origin: origin_in(at, node.part) })
     }
   }
 
-  edges = edges_of(wiring.connect(templates, steps, nodes_of))
+  edges = edges_of(wiring.connect(templates, steps, nodes_of, proof_only(nodes.size)))
   Graph { nodes, edges, history: history_of(templates, steps) }
 }
 
 fn edges_of(wires: [Wire]) -> List<Edge> {
+  claim every edge in result {
+    any wire in wires { wire.sources.has(edge.from) and wire.targets.has(edge.to) }
+  }
+
   var edges = List<Edge>()
   for wire in wires {
     origin = origin_in(wire.step, wire.part)

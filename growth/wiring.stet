@@ -5,7 +5,7 @@
 // them are known. Each end of an edge is then handed down from heir to heir, until it reaches
 // finished nodes.
 import ./derivation { Step }
-import ./template { Member, Template }
+import ./template { FinishedEdge, Member, Template }
 
 // One of a step's finished edges. The graph has a copy of it from each source to each target.
 pub data Wire {
@@ -30,20 +30,20 @@ type Kind { direction: Direction, label: Str }
 type Board { wires: List<Wire>, attached: List<Map<Kind, List<Size>>> }
 
 // `nodes_of` has the positions in the graph of each step's finished nodes.
-pub fn connect(templates: [Template], steps: [Step], nodes_of: [List<Size>]) -> List<Wire> {
+pub fn connect(
+  templates: [Template],
+  steps: [Step],
+  nodes_of: [List<Size>],
+  node_count: ProofOnly<Int>,
+) -> List<Wire> {
+  proved require every made in nodes_of { are_below(made, node_count) }
+  claim stay_below(result, node_count)
+
   frames = frames_of(templates, steps, nodes_of)
+  prove every frame in frames { frame.is_below(node_count) }
   var board = Board { wires: [], attached: List.filled(steps.size, Map()) }
   for at, step in steps {
-    for edge in templates[step.production].edges {
-      wire = board.wires.size
-      board.wires.push(Wire { step: at, part: edge.part, label: edge.label })
-      board.attach(frames[at].vertex(edge.from), Kind { direction: :outgoing, label: edge.label }, [
-        wire,
-      ])
-      board.attach(frames[at].vertex(edge.to), Kind { direction: :incoming, label: edge.label }, [
-        wire,
-      ])
-    }
+    for edge in templates[step.production].edges { board.add(at, edge, frames[at]) }
   }
 
   // An heir is replaced after its parent, so all its wires have arrived when its turn comes.
@@ -52,6 +52,12 @@ pub fn connect(templates: [Template], steps: [Step], nodes_of: [List<Size>]) -> 
 }
 
 fn frames_of(templates: [Template], steps: [Step], nodes_of: [List<Size>]) -> List<Frame> {
+  claim every count: Int {
+    if every made in nodes_of { are_below(made, count) } {
+      every frame in result { frame.is_below(count) }
+    }
+  }
+
   var frames = List<Frame>()
   for at, step in steps {
     fillers = List<Size?>.filled(templates[step.production].holes.size, none)
@@ -75,6 +81,15 @@ fn Frame.vertex(self, member: Member) -> Vertex {
     :from => (@ends else panic("only an edge rule has ends")).0
     :to => (@ends else panic("only an edge rule has ends")).1
   }
+}
+
+fn Board.add(edit self, step: Size, edge: FinishedEdge, frame: Frame) {
+  from edge
+
+  wire = @wires.size
+  @wires.push(Wire { step, part: edge.part, label: edge.label })
+  @attach(frame.vertex(edge.from), Kind { direction: :outgoing, label: edge.label }, [wire])
+  @attach(frame.vertex(edge.to), Kind { direction: :incoming, label: edge.label }, [wire])
 }
 
 fn Board.hand_down(edit self, step: Size, source: Template, frame: Frame) {
@@ -108,4 +123,23 @@ fn Board.attach(edit self, vertex: Vertex, kind: Kind, take wires: List<Size>) {
       held.append(fewer)
     }
   }
+}
+
+pub spec fn are_below(nodes: [Size], count: Int) -> Bool {
+  every node in nodes { node < count }
+}
+
+pub spec fn stay_below(wires: [Wire], count: Int) -> Bool {
+  every wire in wires {
+    are_below(wire.sources, count) and are_below(wire.targets, count)
+  }
+}
+
+spec fn Vertex.is_below(self, count: Int) -> Bool {
+  if self is :node(node) { node < count }
+}
+
+spec fn Frame.is_below(self, count: Int) -> Bool {
+  are_below(@nodes, count)
+    and if @ends is some(ends) { ends.0.is_below(count) and ends.1.is_below(count) }
 }
