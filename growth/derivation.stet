@@ -27,6 +27,7 @@ pub fn derive<E>(plan: Plan, start: Size, limits: Room, draw: fn() -> u64 fails 
   }
 
   claim if succeeds { nodes_made(plan, result) <= limits.nodes }
+  claim if succeeds { none_is_lost(plan, result, []) }
 
   needed = plan.smallest[plan.productions[start].placeholder] + plan.costs[start].nodes
   if limits.nodes < needed { fail BudgetTooSmall { budget: limits.nodes, needed } }
@@ -40,14 +41,36 @@ pub fn derive<E>(plan: Plan, start: Size, limits: Room, draw: fn() -> u64 fails 
     // Each node of the budget has been made, is reserved for an open placeholder, or is spare.
     invariant room.nodes >= 0
     invariant nodes_made(plan, steps) + nodes_reserved(plan, open) + room.nodes == limits.nodes
+    invariant none_is_lost(plan, steps, open)
+
+    spec was_open = open
+    spec earlier = steps
 
     // Taking them in order would let the first placeholder spend all the room.
     opening = open.swap_remove(Int(draw() % u64(open.size)))
+    spec others = open
+    prove every each in was_open { each == opening or others.has(each) }
     production = choose(plan, opening.placeholder, room, draw())
     room.nodes -= plan.costs[production].nodes
     room.idle_steps -= plan.costs[production].idle_steps
     open.append(openings(plan.productions[production].holes, steps.size))
     steps.push(Step { production, fills: opening.slot })
+    prove every each in others { open.has(each) }
+    prove is_filled(steps, opening.slot.step, opening.slot.hole)
+    prove every hole in 0..hole_count(plan, steps[earlier.size]) {
+      is_open(open, earlier.size, hole)
+    } by {
+      prove open[others.size + hole].slot.hole == hole
+    }
+
+    prove every at, step in earlier {
+      every hole in 0..hole_count(plan, step) {
+        (if is_filled(earlier, at, hole) { is_filled(steps, at, hole) })
+          and if is_open(was_open, at, hole) {
+            is_filled(steps, at, hole) or is_open(open, at, hole)
+          }
+      }
+    }
   }
 
   steps
@@ -55,6 +78,7 @@ pub fn derive<E>(plan: Plan, start: Size, limits: Room, draw: fn() -> u64 fails 
 
 fn openings(holes: [Size], step: Size) -> List<Opening> {
   claim result.map(opening => opening.placeholder) == holes
+  claim every hole, opening in result { opening.slot.step == step and opening.slot.hole == hole }
 
   List.filled_by(holes.size, hole => Opening {
     placeholder: holes[hole],
@@ -86,4 +110,27 @@ pub spec fn nodes_made(plan: Plan, steps: [Step]) -> Int {
 
 spec fn nodes_reserved(plan: Plan, open: [Opening]) -> Int {
   open.sum(opening => reserved(plan.smallest, opening.placeholder))
+}
+
+spec fn hole_count(plan: Plan, step: Step) -> Int {
+  plan.productions.get(step.production)?.holes.size else 0
+}
+
+spec fn is_filled(steps: [Step], step: Int, hole: Int) -> Bool {
+  any filler in steps {
+    filler.fills is some(slot) and slot.step == step and slot.hole == hole
+  }
+}
+
+spec fn is_open(open: [Opening], step: Int, hole: Int) -> Bool {
+  any opening in open { opening.slot.step == step and opening.slot.hole == hole }
+}
+
+// Whether every hole of every step has been filled by another step, or else is still open.
+spec fn none_is_lost(plan: Plan, steps: [Step], open: [Opening]) -> Bool {
+  every at, step in steps {
+    every hole in 0..hole_count(plan, step) {
+      is_filled(steps, at, hole) or is_open(open, at, hole)
+    }
+  }
 }
