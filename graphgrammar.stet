@@ -32,7 +32,7 @@ pub type Replacement = assembly.Replacement
 // The templates and the plan's productions are in the same order, with the starting graph first.
 // That's treated as the only rule for one more placeholder, which has the last number.
 pub type Grammar { templates: List<Template>, numbers: Map<Placeholder, Size>, plan: Plan }
-  claim @templates.size == @plan.productions.size
+  claim 0 < @templates.size == @plan.productions.size
   claim every index, each in @templates { each.nodes.size == @plan.productions[index].nodes }
 
 // Checks the rules, and works out the smallest way to finish each placeholder.
@@ -63,7 +63,7 @@ pub fn Grammar.new(
 }
 
 // The number of nodes in the smallest finished graph, which is the least budget that will do.
-pub fn Grammar.smallest_size(self) -> Size { @plan.smallest[@numbers.size] }
+pub fn Grammar.smallest_size(self) -> Int { @plan.smallest_with(0) }
 
 // The fewest nodes that a placeholder can turn into, or none if the grammar doesn't mention it. For
 // an edge, that doesn't count its two ends.
@@ -82,7 +82,9 @@ pub fn Grammar.grow<E>(
   draw: fn() -> u64 fails E,
   max_idle_steps: Size? = none,
 ) -> Graph fails BudgetTooSmall | E {
-  claim if succeeds { result.nodes.size <= budget }
+  claim terminates
+  claim (fails BudgetTooSmall) == (budget < @smallest_size())
+  claim if succeeds { @smallest_size() <= result.nodes.size <= budget }
 
   limits = Room { nodes: budget, idle_steps: max_idle_steps else budget }
   assembly.assemble(@templates, derivation.derive(@plan, 0, limits, draw))

@@ -1,5 +1,5 @@
 // Chooses a production for every placeholder, while keeping room for all that are still open.
-import ./plan { Cost, Plan, reserved }
+import ./plan { Cost, Plan, free, level_of, reserved }
 
 // One of the holes in an earlier step's production.
 pub data Slot { step: Size, hole: Size }
@@ -22,14 +22,23 @@ type Opening { placeholder: Size, slot: Slot }
 
 // Returns the steps in the order that they were taken, beginning with the production `start`.
 pub fn derive<E>(plan: Plan, start: Size, limits: Room, draw: fn() -> u64 fails E) -> List<Step> {
+  require start < plan.productions.size
+  require if limits.nodes >= 0 { limits.idle_steps >= 0 }
+
+  claim terminates
+  claim never panics
+  claim (fails BudgetTooSmall) == (limits.nodes < plan.smallest_with(start))
   claim if succeeds {
     every step in result { step.production < plan.productions.size }
   }
 
-  claim if succeeds { nodes_made(plan, result) <= limits.nodes }
+  claim if succeeds {
+    plan.smallest_with(start) <= nodes_made(plan, result) <= limits.nodes
+  }
+
   claim if succeeds { none_is_lost(plan, result, []) }
 
-  needed = plan.smallest[plan.productions[start].placeholder] + plan.costs[start].nodes
+  needed = plan.smallest_with(start)
   if limits.nodes < needed { fail BudgetTooSmall { budget: limits.nodes, needed } }
 
   var room = Room { ..limits, nodes: limits.nodes - needed }
@@ -39,9 +48,11 @@ pub fn derive<E>(plan: Plan, start: Size, limits: Room, draw: fn() -> u64 fails 
     invariant every step in steps { step.production < plan.productions.size }
 
     // Each node of the budget has been made, is reserved for an open placeholder, or is spare.
-    invariant room.nodes >= 0
+    invariant 0 <= room.nodes <= limits.nodes - needed and room.idle_steps >= 0
     invariant nodes_made(plan, steps) + nodes_reserved(plan, open) + room.nodes == limits.nodes
     invariant none_is_lost(plan, steps, open)
+    invariant every each in open { each.placeholder < plan.smallest.size }
+    decreases (room.nodes, room.idle_steps, work_left(plan, open))
 
     spec was_open = open
     spec earlier = steps
@@ -55,6 +66,7 @@ pub fn derive<E>(plan: Plan, start: Size, limits: Room, draw: fn() -> u64 fails 
     room.idle_steps -= plan.costs[production].idle_steps
     open.append(openings(plan.productions[production].holes, steps.size))
     steps.push(Step { production, fills: opening.slot })
+    proof free_step_lessens_work(plan, production)
     prove every each in others { open.has(each) }
     prove is_filled(steps, opening.slot.step, opening.slot.hole)
     prove every hole in 0..hole_count(plan, steps[earlier.size]) {
@@ -88,13 +100,18 @@ fn openings(holes: [Size], step: Size) -> List<Opening> {
 
 // Picks one of the productions that fit, in proportion to their weights.
 fn choose(plan: Plan, placeholder: Size, room: Room, number: u64) -> Size {
+  proved require placeholder < plan.smallest.size and room.nodes >= 0 and room.idle_steps >= 0
+
+  claim never panics
   claim result < plan.productions.size and plan.productions[result].placeholder == placeholder
   claim plan.costs[result].nodes <= room.nodes and plan.costs[result].idle_steps <= room.idle_steps
 
   fitting = plan.candidates[placeholder].filter(index => room.fits(plan.costs[index]))
-  total = fitting.sum(index => Int(plan.productions[index].weight))
-  var ticket = Int(number % u64(total))
-  for index in fitting {
+  total = fitting.sum(index => i128(plan.productions[index].weight))
+  var ticket = i128(number) % total
+  for at, index in fitting {
+    invariant 0 <= ticket < fitting[at..].sum(each => i128(plan.productions[each].weight))
+
     ticket -= plan.productions[index].weight
     if ticket < 0 { return index }
   }
@@ -132,5 +149,46 @@ spec fn none_is_lost(plan: Plan, steps: [Step], open: [Opening]) -> Bool {
     every hole in 0..hole_count(plan, step) {
       is_filled(steps, at, hole) or is_open(open, at, hole)
     }
+  }
+}
+
+// A placeholder's work is more than that of all the holes in any free production that replaces it,
+// since those are at lower levels, and there are fewer of them than the base.
+spec fn work(plan: Plan, placeholder: Size) -> Int {
+  claim result >= 1
+
+  base_of(plan).power(level_of(plan.levels, placeholder))
+}
+
+spec fn base_of(plan: Plan) -> Int {
+  claim result >= 1 and every production in plan.productions { production.holes.size < result }
+
+  1 + plan.productions.sum(production => production.holes.size)
+}
+
+spec fn work_left(plan: Plan, open: [Opening]) -> Int {
+  claim result >= 0
+
+  open.sum(opening => work(plan, opening.placeholder))
+}
+
+proof fn free_step_lessens_work(plan: Plan, index: Size) {
+  require index < plan.productions.size
+
+  spec production = plan.productions[index]
+  claim if plan.costs[index] == free {
+    production.holes.sum(hole => work(plan, hole)) < work(plan, production.placeholder)
+  }
+
+  if plan.costs[index] == free and production.holes.size > 0 {
+    level = level_of(plan.levels, production.placeholder)
+    prove level_of(plan.levels, production.holes[0]) < level
+    most = base_of(plan).power(level - 1)
+    prove every hole in production.holes { work(plan, hole) <= most } by {
+      power_grows_with_exponent(base_of(plan), level_of(plan.levels, hole), level - 1)
+    }
+
+    prove production.holes.sum(hole => work(plan, hole)) <= production.holes.size * most
+    prove work(plan, production.placeholder) == base_of(plan) * most
   }
 }

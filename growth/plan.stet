@@ -16,6 +16,7 @@ pub type Plan {
   pub readonly costs: List<Cost>,  // One for each production.
   pub readonly smallest: List<Size>,  // The fewest nodes that each placeholder can turn into.
   pub readonly candidates: List<List<Size>>,  // The productions that replace each placeholder.
+  pub readonly levels: ProofOnly<List<Size>>,
 }
   claim @costs.size == @productions.size and @candidates.size == @smallest.size
   claim every production in @productions { is_within(production, @smallest.size) }
@@ -29,6 +30,22 @@ pub type Plan {
       index < @productions.size and @productions[index].placeholder == placeholder
     }
   }
+  // Every placeholder has a free production, and those only lead to lower levels.
+  claim every indexes in @candidates {
+    any index in indexes { @costs.get(index) == free }
+  }
+  claim @levels.size == @smallest.size
+  claim every index, production in @productions {
+    if @costs[index] == free { descends(production, @levels) }
+  }
+
+pub spec fn level_of(levels: [Size], placeholder: Size) -> Int { levels.get(placeholder) else 0 }
+
+pub spec fn descends(production: Production, levels: [Size]) -> Bool {
+  every hole in production.holes {
+    level_of(levels, hole) < level_of(levels, production.placeholder)
+  }
+}
 
 pub spec fn is_within(production: Production, count: Int) -> Bool {
   production.placeholder < count and every hole in production.holes { hole < count }
@@ -57,7 +74,21 @@ pub fn Plan.new(placeholder_count: Size, take productions: List<Production>) -> 
   var candidates = List.filled(placeholder_count, List<Size>())
   for index, production in productions { candidates[production.placeholder].push(index) }
 
-  Plan { productions, costs, smallest, candidates }
+  // Growth could get stuck without this, so it's checked here and not just left to the search.
+  if not candidates.all(indexes => indexes.any(index => costs[index] == free)) {
+    panic("each smallest finish begins with a free production")
+  }
+
+  Plan { productions, costs, smallest, candidates, levels: proof_only(levels) }
+}
+
+// The fewest nodes that a placeholder can turn into if this production replaces it.
+pub fn Plan.smallest_with(self, index: Size) -> Int {
+  require index < @productions.size
+
+  claim result == least_size(@productions[index], @smallest)
+
+  @smallest[@productions[index].placeholder] + @costs[index].nodes
 }
 
 fn finish_all(placeholder_count: Size, productions: [Production]) -> List<Finish> {
@@ -74,7 +105,7 @@ fn finish_all(placeholder_count: Size, productions: [Production]) -> List<Finish
 
 // Ranks the placeholders so that a production with no extra nodes only leads to lower ones, unless
 // it's part of a loop of such productions. Within a loop, the one nearer to finishing is lower.
-fn levels_of(productions: [Production], smallest: [Size], finishes: [Finish]) -> List<Int> {
+fn levels_of(productions: [Production], smallest: [Size], finishes: [Finish]) -> List<Size> {
   var successors = List.filled(finishes.size, List<Int>())
   for production in productions {
     if extra_nodes(production, smallest) > 0 { continue }
@@ -82,13 +113,16 @@ fn levels_of(productions: [Production], smallest: [Size], finishes: [Finish]) ->
   }
 
   loops = graph.Graph.of_lists(successors).strongly_connected_components()
-  List.filled_by(finishes.size, at => Int(loops.labels[at]) * finishes.size + finishes[at].depth)
+  List.filled_by(
+    finishes.size,
+    at => Size(Int(loops.labels[at]) * finishes.size + finishes[at].depth),
+  )
 }
 
-fn cost_of(production: Production, smallest: [Size], levels: [Int]) -> Cost {
+fn cost_of(production: Production, smallest: [Size], levels: [Size]) -> Cost {
   nodes = extra_nodes(production, smallest)
-  descends = production.holes.all(hole => levels[hole] < levels[production.placeholder])
-  Cost { nodes, idle_steps: if nodes > 0 or descends { 0 } else { 1 } }
+  is_downhill = production.holes.all(hole => levels[hole] < levels[production.placeholder])
+  Cost { nodes, idle_steps: if nodes > 0 or is_downhill { 0 } else { 1 } }
 }
 
 fn extra_nodes(production: Production, smallest: [Size]) -> Size {
