@@ -41,11 +41,7 @@ pub fn assemble(templates: [Template], steps: [Step]) -> Graph {
 
   var nodes = List<Node>(), nodes_of = List.filled(steps.size, List<Size>())
   for at, step in steps {
-    invariant every made in nodes_of { wiring.are_below(made, nodes.size) }
-
     for node in templates[step.production].nodes {
-      invariant every made in nodes_of { wiring.are_below(made, nodes.size) }
-
       nodes_of[at].push(nodes.size)
       nodes.push(Node { label: node.label, origin: origin_in(at, node.part) })
     }

@@ -45,8 +45,6 @@ pub fn derive<E>(plan: Plan, start: Size, limits: Room, draw: fn() -> u64 fails 
   var steps: List<Step> = [Step { production: start, fills: none }]
   var open = openings(plan.productions[start].holes, 0)
   while not open.is_empty() {
-    invariant every step in steps { step.production < plan.productions.size }
-
     // Each node of the budget has been made, is reserved for an open placeholder, or is spare.
     invariant 0 <= room.nodes <= limits.nodes - needed and room.idle_steps >= 0
     invariant nodes_made(plan, steps) + nodes_reserved(plan, open) + room.nodes == limits.nodes
@@ -67,7 +65,6 @@ pub fn derive<E>(plan: Plan, start: Size, limits: Room, draw: fn() -> u64 fails 
     open.append(openings(plan.productions[production].holes, steps.size))
     steps.push(Step { production, fills: opening.slot })
     proof free_step_lessens_work(plan, production)
-    prove every each in others { open.has(each) }
     prove is_filled(steps, opening.slot.step, opening.slot.hole)
     prove every hole in 0..hole_count(plan, steps[earlier.size]) {
       is_open(open, earlier.size, hole)
@@ -182,13 +179,11 @@ proof fn free_step_lessens_work(plan: Plan, index: Size) {
 
   if plan.costs[index] == free and production.holes.size > 0 {
     level = level_of(plan.levels, production.placeholder)
-    prove level_of(plan.levels, production.holes[0]) < level
     most = base_of(plan).power(level - 1)
     prove every hole in production.holes { work(plan, hole) <= most } by {
       power_grows_with_exponent(base_of(plan), level_of(plan.levels, hole), level - 1)
     }
 
     prove production.holes.sum(hole => work(plan, hole)) <= production.holes.size * most
-    prove work(plan, production.placeholder) == base_of(plan) * most
   }
 }
