@@ -1,4 +1,7 @@
 // Chooses a production for every placeholder, while keeping room for all that are still open.
+
+part proofs/derivation
+
 import ./plan { Cost, Plan, free, level_of, reserved }
 
 // One of the holes in an earlier step's production.
@@ -52,34 +55,21 @@ pub fn derive<E>(plan: Plan, start: Size, limits: Room, draw: fn() -> u64 fails 
     invariant every each in open { each.placeholder < plan.smallest.size }
     decreases (room.nodes, room.idle_steps, work_left(plan, open))
 
-    spec was_open = open
-    spec earlier = steps
+    spec open_before = open
+    spec steps_before = steps
 
     // Taking them in order would let the first placeholder spend all the room.
-    opening = open.swap_remove(Int(draw() % u64(open.size)))
-    spec others = open
-    prove every each in was_open { each == opening or others.has(each) }
+    pick = Int(draw() % u64(open.size))
+    opening = open.swap_remove(pick)
     production = choose(plan, opening.placeholder, room, draw())
     room.nodes -= plan.costs[production].nodes
     room.idle_steps -= plan.costs[production].idle_steps
-    open.append(openings(plan.productions[production].holes, steps.size))
+    added = openings(plan.productions[production].holes, steps.size)
+    open.extend(added)
     steps.push(Step { production, fills: opening.slot })
-    proof free_step_lessens_work(plan, production)
-    prove is_filled(steps, opening.slot.step, opening.slot.hole)
-    prove every hole in 0..hole_count(plan, steps[earlier.size]) {
-      is_open(open, earlier.size, hole)
-    } by {
-      prove open[others.size + hole].slot.hole == hole
-    }
 
-    prove every at, step in earlier {
-      every hole in 0..hole_count(plan, step) {
-        (if is_filled(earlier, at, hole) { is_filled(steps, at, hole) })
-          and if is_open(was_open, at, hole) {
-            is_filled(steps, at, hole) or is_open(open, at, hole)
-          }
-      }
-    }
+    proof free_step_lessens_work(plan, production)
+    proof step_loses_no_hole(plan, steps_before, open_before, pick, steps[steps.size - 1], added)
   }
 
   steps
@@ -146,44 +136,5 @@ spec fn none_is_lost(plan: Plan, steps: [Step], open: [Opening]) -> Bool {
     every hole in 0..hole_count(plan, step) {
       is_filled(steps, at, hole) or is_open(open, at, hole)
     }
-  }
-}
-
-// A placeholder's work is more than that of all the holes in any free production that replaces it,
-// since those are at lower levels, and there are fewer of them than the base.
-spec fn work(plan: Plan, placeholder: Size) -> Int {
-  claim result >= 1
-
-  base_of(plan).power(level_of(plan.levels, placeholder))
-}
-
-spec fn base_of(plan: Plan) -> Int {
-  claim result >= 1 and every production in plan.productions { production.holes.size < result }
-
-  1 + plan.productions.sum(production => production.holes.size)
-}
-
-spec fn work_left(plan: Plan, open: [Opening]) -> Int {
-  claim result >= 0
-
-  open.sum(opening => work(plan, opening.placeholder))
-}
-
-proof fn free_step_lessens_work(plan: Plan, index: Size) {
-  require index < plan.productions.size
-
-  spec production = plan.productions[index]
-  claim if plan.costs[index] == free {
-    production.holes.sum(hole => work(plan, hole)) < work(plan, production.placeholder)
-  }
-
-  if plan.costs[index] == free and production.holes.size > 0 {
-    level = level_of(plan.levels, production.placeholder)
-    most = base_of(plan).power(level - 1)
-    prove every hole in production.holes { work(plan, hole) <= most } by {
-      power_grows_with_exponent(base_of(plan), level_of(plan.levels, hole), level - 1)
-    }
-
-    prove production.holes.sum(hole => work(plan, hole)) <= production.holes.size * most
   }
 }
