@@ -1,3 +1,5 @@
+import random
+
 // A rule that drops the placeholder's edges.
 fn rule(name: Str, replaces: Str, fragment: [Part]) -> NodeRule {
   NodeRule { name, replaces, fragment, incoming: [], outgoing: [] }
@@ -120,4 +122,16 @@ test "a budget that's too small is refused before any number is drawn" {
 test "the extreme budgets and numbers work" {
   expect Grammar.new([]).grow(0, () => 0).nodes.is_empty()
   expect tower().grow(Int.max_value(), () => u64.max_value() - 1).nodes.size == 2
+}
+
+test "the same numbers give the same graph, and each replacement draws two" (seed: Int) {
+  grammar = tower()
+  var first = random.new(seed), second = random.new(seed), drawn = 0
+  grown = grammar.grow(9, () => first.next())
+  again = grammar.grow(9, () => {
+    drawn += 1
+    second.next()
+  })
+
+  expect again == grown and drawn == 2 * grown.history.size
 }
