@@ -27,6 +27,8 @@ pub type Graph {
 
 // Returns the positions in the history of the replacements that led to something, earliest first.
 pub fn Graph.lineage(self, origin: Origin) -> List<Size> {
+  require if origin.step is some(last) { last < @history.size }
+
   var steps = List<Size>(), next = origin.step
   while next is some(step) {
     steps.push(step)
