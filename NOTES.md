@@ -13,3 +13,12 @@
 5. I'm told of every placeholder that can never finish, before anything grows.
 6. Each connection goes to just the nodes that my rule names.
 7. The history is true: making its replacements by hand gives the same graph.
+
+## Other rules
+- Each replacement draws two numbers, even if there's no choice. One picks among the open placeholders, so that none is favored for the spare room, and the other picks its rule. Each is taken modulo the number of choices or the total weight.
+- The budget counts finished nodes only. A fragment may be empty, which removes the placeholder.
+- Loops and parallel edges are allowed, and equal edges aren't merged. A loop on a placeholder goes from each outgoing heir to each incoming one.
+- Nodes and edges are listed in the order of the replacements that made them, with the starting graph's first.
+- A node and an edge with the same label are different placeholders, and a finished label is never replaced, even if a placeholder shares it.
+- A rule that the start never leads to is allowed.
+- These are refused, and only the first that's found is reported: two rules with one name, two nodes with one name in a fragment (in an edge rule, that includes "from" and "to"), a name that isn't in the fragment, an heir or a label that's listed twice, heirs for a label that no finished edge has, and a rule that needs more than 2^56 nodes to finish.
