@@ -2,7 +2,7 @@
 
 part proofs/derivation
 
-import ./plan { Cost, Plan, free, level_of, reserved }
+import ./plan { Cost, Plan, free, least_size, level_of, replacing, reserved }
 
 // One of the holes in an earlier step's production.
 pub data Slot { step: Size, hole: Size }
@@ -93,11 +93,17 @@ fn choose(plan: Plan, placeholder: Size, room: Room, number: u64) -> Size {
   claim result < plan.productions.size and plan.productions[result].placeholder == placeholder
   claim plan.costs[result].nodes <= room.nodes and plan.costs[result].idle_steps <= room.idle_steps
 
+  claim is_drawn(plan, placeholder, room, number, result)
+
   fitting = plan.candidates[placeholder].filter(index => room.fits(plan.costs[index]))
   total = fitting.sum(index => i128(plan.productions[index].weight))
+  proof fitting_have_the_shares(plan, placeholder, room, plan.productions.size)
+  prove fitting == fitting_before(plan, placeholder, room, plan.productions.size)
+  prove total == weight_of(plan, fitting)
   var ticket = i128(number) % total
   for at, index in fitting {
     invariant 0 <= ticket < fitting[at..].sum(each => i128(plan.productions[each].weight))
+    invariant ticket + weight_of(plan, fitting[..at]) == i128(number) % total
 
     ticket -= plan.productions[index].weight
     if ticket < 0 { return index }
@@ -106,7 +112,54 @@ fn choose(plan: Plan, placeholder: Size, room: Room, number: u64) -> Size {
   panic("the ticket is below the total of the weights")
 }
 
+// No production is passed over if it can be finished: there's a number that chooses it. Beyond 2^32
+// productions, there could be more tickets than numbers.
+pub proof fn any_that_fits_can_be_chosen(plan: Plan, room: Room, index: Size) {
+  require index < plan.productions.size <= 1 << 32
+  require room.nodes >= 0 and room.idle_steps >= plan.costs[index].idle_steps
+
+  spec placeholder = plan.productions[index].placeholder
+
+  require plan.smallest_with(index) <= plan.smallest[placeholder] + room.nodes
+
+  spec ticket = shares_before(plan, placeholder, room, index)
+  claim 0 <= ticket < 1 << 64
+    and if choose(plan, placeholder, room, u64(ticket)) returns chosen { chosen == index }
+
+  shares_grow(plan, placeholder, room, 0, index)
+  number = u64(ticket)
+  if choose(plan, placeholder, room, number) returns chosen {
+    first_ticket_draws(plan, placeholder, room, index, number, chosen)
+  }
+}
+
 fn Room.fits(self, cost: Cost) -> Bool { cost.nodes <= @nodes and cost.idle_steps <= @idle_steps }
+
+// Each production has as many tickets as its share, and the number draws one of them.
+spec fn is_drawn(plan: Plan, placeholder: Size, room: Room, number: u64, index: Int) -> Bool {
+  opaque
+
+  tickets = shares_before(plan, placeholder, room, plan.productions.size)
+  first = shares_before(plan, placeholder, room, index)
+  tickets > 0 and first <= i128(number) % tickets < first + share(plan, placeholder, room, index)
+}
+
+// A production's weight, if it replaces this placeholder and can be finished in the room that's
+// left. Otherwise it's 0.
+spec fn share(plan: Plan, placeholder: Size, room: Room, index: Int) -> Int {
+  production = plan.productions.get(index) else return 0
+  if production.placeholder != placeholder { return 0 }
+  if least_size(production, plan.smallest) > reserved(plan.smallest, placeholder) + room.nodes {
+    return 0
+  }
+
+  if plan.costs[index].idle_steps > room.idle_steps { return 0 }
+  production.weight
+}
+
+spec fn shares_before(plan: Plan, placeholder: Size, room: Room, count: Int) -> Int {
+  range_list(0, count).sum(index => share(plan, placeholder, room, index))
+}
 
 pub spec fn nodes_made(plan: Plan, steps: [Step]) -> Int {
   steps.sum(step => plan.productions.get(step.production)?.nodes else 0)

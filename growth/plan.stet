@@ -30,6 +30,10 @@ pub type Plan {
       index < @productions.size and @productions[index].placeholder == placeholder
     }
   }
+  // No production is left out of the candidates, or listed twice.
+  claim every placeholder, indexes in @candidates {
+    indexes == replacing(@productions, placeholder, @productions.size)
+  }
   // Every placeholder has a free production, and those only lead to lower levels.
   claim every indexes in @candidates {
     any index in indexes { @costs.get(index) == free }
@@ -38,6 +42,11 @@ pub type Plan {
   claim every index, production in @productions {
     if @costs[index] == free { descends(production, @levels) }
   }
+
+// Which of the first `count` productions replace a placeholder.
+pub spec fn replacing(productions: [Production], placeholder: Int, count: Int) -> [Int] {
+  range_list(0, count).filter(index => productions.get(index)?.placeholder == placeholder)
+}
 
 pub spec fn level_of(levels: [Size], placeholder: Size) -> Int { levels.get(placeholder) else 0 }
 
@@ -70,9 +79,7 @@ pub fn Plan.new(placeholder_count: Size, take productions: List<Production>) -> 
   smallest: List<Size> = finishes.map(finish => finish.size)
   levels = levels_of(productions, smallest, finishes)
   costs = productions.map(production => cost_of(production, smallest, levels))
-
-  var candidates = List.filled(placeholder_count, List<Size>())
-  for index, production in productions { candidates[production.placeholder].push(index) }
+  candidates = candidates_of(placeholder_count, productions)
 
   // Growth could get stuck without this, so it's checked here and not just left to the search.
   if not candidates.all(indexes => indexes.any(index => costs[index] == free)) {
@@ -101,6 +108,24 @@ fn finish_all(placeholder_count: Size, productions: [Production]) -> List<Finish
 
   if not placeholders.is_empty() { fail Unfinishable { placeholders } }
   finishes
+}
+
+fn candidates_of(placeholder_count: Size, productions: [Production]) -> List<List<Size>> {
+  claim result.size == placeholder_count
+  claim every placeholder, indexes in result {
+    indexes == replacing(productions, placeholder, productions.size)
+  }
+
+  var candidates = List.filled(placeholder_count, List<Size>())
+  for index, production in productions {
+    invariant every placeholder, indexes in candidates {
+      indexes == replacing(productions, placeholder, index)
+    }
+
+    candidates[production.placeholder].push(index)
+  }
+
+  candidates
 }
 
 // Ranks the placeholders so that a production with no extra nodes only leads to lower ones, unless
