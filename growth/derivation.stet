@@ -39,7 +39,7 @@ pub fn derive<E>(plan: Plan, start: Size, limits: Room, draw: fn() -> u64 fails 
     plan.smallest_with(start) <= nodes_made(plan, result) <= limits.nodes
   }
 
-  claim if succeeds { none_is_lost(plan, result, []) }
+  claim if succeeds { is_complete(plan, result) and result[0].production == start }
 
   needed = plan.smallest_with(start)
   if limits.nodes < needed { fail BudgetTooSmall { budget: limits.nodes, needed } }
@@ -47,11 +47,13 @@ pub fn derive<E>(plan: Plan, start: Size, limits: Room, draw: fn() -> u64 fails 
   var room = Room { ..limits, nodes: limits.nodes - needed }
   var steps: List<Step> = [Step { production: start, fills: none }]
   var open = openings(plan.productions[start].holes, 0)
+  proof start_opens_its_holes(plan, steps, open)
   while not open.is_empty() {
     // Each node of the budget has been made, is reserved for an open placeholder, or is spare.
     invariant 0 <= room.nodes <= limits.nodes - needed and room.idle_steps >= 0
     invariant nodes_made(plan, steps) + nodes_reserved(plan, open) + room.nodes == limits.nodes
-    invariant none_is_lost(plan, steps, open)
+    invariant is_under_way(plan, steps, open)
+    invariant steps.size > 0 and steps[0].production == start
     invariant every each in open { each.placeholder < plan.smallest.size }
     decreases (room.nodes, room.idle_steps, work_left(plan, open))
 
@@ -69,9 +71,10 @@ pub fn derive<E>(plan: Plan, start: Size, limits: Room, draw: fn() -> u64 fails 
     steps.push(Step { production, fills: opening.slot })
 
     proof free_step_lessens_work(plan, production)
-    proof step_loses_no_hole(plan, steps_before, open_before, pick, steps[steps.size - 1], added)
+    proof step_fills_its_hole(plan, steps_before, open_before, pick, steps[steps.size - 1], added)
   }
 
+  proof complete_when_none_is_open(plan, steps, open)
   steps
 }
 
@@ -169,25 +172,36 @@ spec fn nodes_reserved(plan: Plan, open: [Opening]) -> Int {
   open.sum(opening => reserved(plan.smallest, opening.placeholder))
 }
 
-spec fn hole_count(plan: Plan, step: Step) -> Int {
-  plan.productions.get(step.production)?.holes.size else 0
-}
+// Whether the steps leave no placeholder: each hole is filled exactly once, by a later step, with a
+// production for that hole's own placeholder.
+pub spec fn is_complete(plan: Plan, steps: [Step]) -> Bool {
+  opaque
 
-spec fn is_filled(steps: [Step], step: Int, hole: Int) -> Bool {
-  any filler in steps {
-    filler.fills is some(slot) and slot.step == step and slot.hole == hole
+  each_fills_a_hole(plan, steps) and every at, step in steps {
+    every hole in 0..holes_of(plan, step).size { times_filled(steps, at, hole) == 1 }
   }
 }
 
-spec fn is_open(open: [Opening], step: Int, hole: Int) -> Bool {
-  any opening in open { opening.slot.step == step and opening.slot.hole == hole }
+pub spec fn each_fills_a_hole(plan: Plan, steps: [Step]) -> Bool {
+  steps.size > 0 and every at, step in steps {
+    plan.productions.get(step.production) is some(production)
+      and (step.fills is none) == (at == 0)
+      and if step.fills is some(slot) {
+        slot.step < at and holds(plan, steps, slot, production.placeholder)
+      }
+  }
 }
 
-// Whether every hole of every step has been filled by another step, or else is still open.
-spec fn none_is_lost(plan: Plan, steps: [Step], open: [Opening]) -> Bool {
-  every at, step in steps {
-    every hole in 0..hole_count(plan, step) {
-      is_filled(steps, at, hole) or is_open(open, at, hole)
-    }
-  }
+// Whether a slot is one of the steps' holes, and this is the placeholder in it.
+pub spec fn holds(plan: Plan, steps: [Step], slot: Slot, placeholder: Size) -> Bool {
+  steps.get(slot.step) is some(step) and holes_of(plan, step).get(slot.hole) == placeholder
+}
+
+pub spec fn holes_of(plan: Plan, step: Step) -> [Size] {
+  production = plan.productions.get(step.production) else return []
+  production.holes
+}
+
+pub spec fn times_filled(steps: [Step], step: Int, hole: Int) -> Int {
+  steps.count(filler => filler.fills is some(slot) and slot.step == step and slot.hole == hole)
 }

@@ -1,4 +1,4 @@
-// Why a derivation ends, why it leaves no hole open, and why each production gets its share.
+// Why a derivation ends, why it fills each hole once, and why each production gets its share.
 
 part of derivation
 
@@ -39,7 +39,37 @@ proof fn free_step_lessens_work(plan: Plan, index: Size) {
   }
 }
 
-proof fn step_loses_no_hole(
+spec fn times_open(open: [Opening], step: Int, hole: Int) -> Int {
+  open.count(opening => opening.slot.step == step and opening.slot.hole == hole)
+}
+
+// Like `is_complete`, except that a hole may be open in place of being filled.
+spec fn is_under_way(plan: Plan, steps: [Step], open: [Opening]) -> Bool {
+  opaque
+
+  each_fills_a_hole(plan, steps)
+    and (every each in open { holds(plan, steps, each.slot, each.placeholder) })
+    and every at, step in steps {
+      every hole in 0..holes_of(plan, step).size {
+        times_filled(steps, at, hole) + times_open(open, at, hole) == 1
+      }
+    }
+}
+
+spec fn are_openings(added: [Opening], holes: [Size], step: Int) -> Bool {
+  added.size == holes.size and every hole, each in added {
+    each.placeholder == holes[hole] and each.slot.step == step and each.slot.hole == hole
+  }
+}
+
+proof fn start_opens_its_holes(plan: Plan, steps: [Step], open: [Opening]) {
+  require steps.size == 1 and steps[0].production < plan.productions.size and steps[0].fills is none
+  require are_openings(open, holes_of(plan, steps[0]), 0)
+
+  claim is_under_way(plan, steps, open)
+}
+
+proof fn step_fills_its_hole(
   plan: Plan,
   steps: [Step],
   open: [Opening],
@@ -47,12 +77,38 @@ proof fn step_loses_no_hole(
   next: Step,
   added: [Opening],
 ) {
-  require none_is_lost(plan, steps, open)
+  require is_under_way(plan, steps, open)
   require 0 <= pick < open.size and next.fills == open[pick].slot
-  require added.size == hole_count(plan, next)
-  require every hole, each in added { each.slot.step == steps.size and each.slot.hole == hole }
+  require plan.productions.get(next.production)?.placeholder == open[pick].placeholder
+  require are_openings(added, holes_of(plan, next), steps.size)
 
-  claim none_is_lost(plan, steps + [next], open.swap_removed(pick) + added)
+  spec more = steps + [next]
+  spec left = open.swap_removed(pick) + added
+  claim is_under_way(plan, more, left)
+
+  unfold is_under_way(plan, steps, open)
+  prove each_fills_a_hole(plan, more)
+  prove every each in left { holds(plan, more, each.slot, each.placeholder) }
+  prove every hole in 0..added.size {
+    times_filled(more, steps.size, hole) == 0 and times_open(left, steps.size, hole) == 1
+  } by {
+    prove times_open(open, steps.size, hole) == 0
+    prove times_open(added[..hole], steps.size, hole) == 0
+    prove times_open(added[hole + 1..], steps.size, hole) == 0
+    prove times_open(added, steps.size, hole) == 1
+  }
+
+  prove every at, step in steps {
+    every hole in 0..holes_of(plan, step).size {
+      times_filled(more, at, hole) + times_open(left, at, hole) == 1
+    }
+  }
+}
+
+proof fn complete_when_none_is_open(plan: Plan, steps: [Step], open: [Opening]) {
+  require is_under_way(plan, steps, open) and open.size == 0
+
+  claim is_complete(plan, steps)
 }
 
 spec fn fitting_before(plan: Plan, placeholder: Size, room: Room, count: Int) -> [Int] {
