@@ -40,6 +40,13 @@ pub fn derive<E>(plan: Plan, start: Size, limits: Room, draw: fn() -> u64 fails 
   }
 
   claim if succeeds { is_complete(plan, result) and result[0].production == start }
+  claim if succeeds { idle_steps_taken(plan, result) <= limits.idle_steps }
+
+  // Each choice is offered all the room that the earlier ones left.
+  spec spare = limits.nodes - plan.smallest_with(start)
+  claim before choose(_, _, offered, _) {
+    is_left(plan, spare, limits.idle_steps, choose.calls, offered)
+  }
 
   needed = plan.smallest_with(start)
   if limits.nodes < needed { fail BudgetTooSmall { budget: limits.nodes, needed } }
@@ -52,6 +59,8 @@ pub fn derive<E>(plan: Plan, start: Size, limits: Room, draw: fn() -> u64 fails 
     // Each node of the budget has been made, is reserved for an open placeholder, or is spare.
     invariant 0 <= room.nodes <= limits.nodes - needed and room.idle_steps >= 0
     invariant nodes_made(plan, steps) + nodes_reserved(plan, open) + room.nodes == limits.nodes
+    invariant idle_steps_taken(plan, steps) + room.idle_steps == limits.idle_steps
+    invariant is_left(plan, spare, limits.idle_steps, choose.calls, room)
     invariant is_under_way(plan, steps, open)
     invariant steps.size > 0 and steps[0].production == start
     invariant every each in open { each.placeholder < plan.smallest.size }
@@ -70,7 +79,7 @@ pub fn derive<E>(plan: Plan, start: Size, limits: Room, draw: fn() -> u64 fails 
     open.extend(added)
     steps.push(Step { production, fills: opening.slot })
 
-    proof free_step_lessens_work(plan, production)
+    proof step_moves_reserve(plan, open_before, pick, production, added)
     proof step_fills_its_hole(plan, steps_before, open_before, pick, steps[steps.size - 1], added)
   }
 
@@ -166,6 +175,29 @@ spec fn shares_before(plan: Plan, placeholder: Size, room: Room, count: Int) -> 
 
 pub spec fn nodes_made(plan: Plan, steps: [Step]) -> Int {
   steps.sum(step => plan.productions.get(step.production)?.nodes else 0)
+}
+
+spec fn cost_of(plan: Plan, production: Size?) -> Cost {
+  index = production else return free
+  plan.costs.get(index) else free
+}
+
+// The first step isn't chosen, so it doesn't count.
+spec fn idle_steps_taken(plan: Plan, steps: [Step]) -> Int {
+  steps.sum(step => if step.fills is none { 0 } else { cost_of(plan, step.production).idle_steps })
+}
+
+// Whether `room` is what these choices leave of some spare nodes and idle steps.
+spec fn is_left(
+  plan: Plan,
+  nodes: Int,
+  idle_steps: Int,
+  choices: [CallOf<choose>],
+  room: Room,
+) -> Bool {
+  room.nodes == nodes - choices.sum(choice => cost_of(plan, choice.result).nodes)
+    and room.idle_steps
+      == idle_steps - choices.sum(choice => cost_of(plan, choice.result).idle_steps)
 }
 
 spec fn nodes_reserved(plan: Plan, open: [Opening]) -> Int {

@@ -39,6 +39,22 @@ proof fn free_step_lessens_work(plan: Plan, index: Size) {
   }
 }
 
+proof fn step_moves_reserve(plan: Plan, open: [Opening], pick: Int, index: Size, added: [Opening]) {
+  require 0 <= pick < open.size and index < plan.productions.size
+
+  spec production = plan.productions[index]
+
+  require production.placeholder == open[pick].placeholder
+  require added.map(opening => opening.placeholder) == production.holes
+
+  spec left = open.swap_removed(pick) + added
+  claim production.nodes + nodes_reserved(plan, left)
+    == nodes_reserved(plan, open) + plan.costs[index].nodes
+  claim if plan.costs[index] == free { work_left(plan, left) < work_left(plan, open) }
+
+  free_step_lessens_work(plan, index)
+}
+
 spec fn times_open(open: [Opening], step: Int, hole: Int) -> Int {
   open.count(opening => opening.slot.step == step and opening.slot.hole == hole)
 }
