@@ -5,10 +5,14 @@ pub module
 
 import ./growth/assembly
 import ./growth/derivation { Room }
+import ./growth/numbering
 import ./growth/plan { Plan, Unfinishable }
-import ./growth/sizes { Production, TooLarge }
+import ./growth/sizes { TooLarge }
 import ./growth/template { Template }
+import ./meaning
 import ./rules
+
+pub type Rule = meaning.Rule
 
 pub type Part = rules.Part
 pub type NodeRule = rules.NodeRule
@@ -31,9 +35,15 @@ pub type Replacement = assembly.Replacement
 //
 // The templates and the plan's productions are in the same order, with the starting graph first.
 // That's treated as the only rule for one more placeholder, which has the last number.
-pub type Grammar { templates: List<Template>, numbers: Map<Placeholder, Size>, plan: Plan }
-  claim 0 < @templates.size == @plan.productions.size
-  claim every index, each in @templates { each.nodes.size == @plan.productions[index].nodes }
+pub type Grammar {
+  pub readonly written: ProofOnly<List<Rule>>,
+  templates: List<Template>,
+  numbers: Map<Placeholder, Size>,
+  plan: Plan,
+}
+  claim 0 < @templates.size == @plan.productions.size and @plan.smallest.size == @numbers.size + 1
+  claim template.are_of(@templates, @written)
+  claim numbering.is_of(@written, @numbers, @plan.productions)
 
 // Checks the rules, and works out the smallest way to finish each placeholder.
 pub fn Grammar.new(
@@ -41,14 +51,14 @@ pub fn Grammar.new(
   node_rules: [NodeRule] = [],
   edge_rules: [EdgeRule] = [],
 ) -> Grammar fails BadRule | NeverFinishes {
-  var templates: List<Template> = [template.of_start(start)]
-  for rule in node_rules { templates.push(template.of_node_rule(rule)) }
-  for rule in edge_rules { templates.push(template.of_edge_rule(rule)) }
+  spec written = meaning.rules_of(start, node_rules, edge_rules)
+  claim if succeeds { result.written == written }
+
+  templates = template.of_all(start, node_rules, edge_rules)
   check_rule_names(templates)
   check_inherited_labels(templates)
 
-  numbers = number_placeholders(templates)
-  productions = templates.map(each => production_of(each, numbers))
+  (numbers, productions) = numbering.number(templates, proof_only(written))
   plan = Plan.new(numbers.size + 1, productions) catch e {
     match e {
       TooLarge(large) => fail BadRule {
@@ -59,7 +69,7 @@ pub fn Grammar.new(
     }
   }
 
-  Grammar { templates, numbers, plan }
+  Grammar { written: proof_only(written), templates, numbers, plan }
 }
 
 // The number of nodes in the smallest finished graph, which is the least budget that will do.
@@ -109,26 +119,6 @@ fn check_inherited_labels(templates: [Template]) {
         fail BadRule { rule: each.rule, mistake: :unknown_label(label) }
       }
     }
-  }
-}
-
-// Numbers the placeholders in the order that they're first mentioned.
-fn number_placeholders(templates: [Template]) -> Map<Placeholder, Size> {
-  var numbers = Map<Placeholder, Size>()
-  for each in templates {
-    if each.replaces is some(placeholder) { _ = numbers.get_or_insert(placeholder, numbers.size) }
-    for hole in each.holes { _ = numbers.get_or_insert(hole.placeholder, numbers.size) }
-  }
-
-  numbers
-}
-
-fn production_of(source: Template, numbers: Map<Placeholder, Size>) -> Production {
-  Production {
-    placeholder: if source.replaces is some(replaced) { numbers[replaced] } else { numbers.size },
-    nodes: source.nodes.size,
-    holes: source.holes.map(hole => numbers[hole.placeholder]),
-    weight: source.weight,
   }
 }
 

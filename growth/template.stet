@@ -1,4 +1,8 @@
 // Checks a rule's fragment, and turns its names into numbers.
+import ../meaning {
+  Rule, finished_nodes_in, placeholder_edges_in, placeholder_nodes_in, placeholder_of,
+  placeholders_in,
+}
 import ../rules { BadRule, EdgeRule, Mistake, NodeRule, Part, Placeholder }
 import ./sizes { Weight }
 
@@ -27,15 +31,46 @@ pub data Template {
 
 pub fn Heirs.of(self, label: Str) -> [Member] { @by_label.get(label) else @usual }
 
-pub fn of_start(parts: [Part]) -> Template { Draft.new(none, parts, Map()).template }
+// The starting graph comes first.
+pub fn of_all(start: [Part], node_rules: [NodeRule], edge_rules: [EdgeRule]) -> List<Template> {
+  spec written = meaning.rules_of(start, node_rules, edge_rules)
+  claim if succeeds { are_of(result, written) }
+
+  var templates: List<Template> = [of_start(start)]
+  for at, rule in node_rules {
+    invariant templates.size == 1 + at
+      and every index, each in templates { each.is_of(written[index]) }
+
+    templates.push(of_node_rule(rule))
+  }
+
+  for at, rule in edge_rules {
+    invariant templates.size == 1 + node_rules.size + at
+      and every index, each in templates { each.is_of(written[index]) }
+
+    templates.push(of_edge_rule(rule))
+  }
+
+  templates
+}
+
+pub fn of_start(parts: [Part]) -> Template {
+  claim if succeeds { result.is_of(meaning.start_rule(parts)) }
+
+  Draft.new(none, parts, Map()).template
+}
 
 pub fn of_edge_rule(rule: EdgeRule) -> Template {
+  claim if succeeds { result.is_of(meaning.edge_rule(rule)) }
+
   ends = Map<Text, Member>.of_pairs([("from", :from), ("to", :to)])
   draft = Draft.new(rule.name, rule.fragment, ends)
   Template { ..draft.template, replaces: :edge(rule.replaces), weight: rule.weight }
 }
 
 pub fn of_node_rule(rule: NodeRule) -> Template {
+  claim if succeeds { result.is_of(meaning.node_rule(rule)) }
+
   draft = Draft.new(rule.name, rule.fragment, Map())
   var incoming = Heirs { usual: draft.heirs(rule.incoming) }
   var outgoing = Heirs { usual: draft.heirs(rule.outgoing) }
@@ -59,11 +94,33 @@ pub fn of_node_rule(rule: NodeRule) -> Template {
 type Draft { template: Template, members: Map<Text, Member> }
 
 fn Draft.new(take rule: Text?, parts: [Part], take members: Map<Text, Member>) -> Draft {
+  claim if succeeds {
+    result.template.rule == rule and result.template.has_parts(parts)
+  }
+
+  claim if succeeds {
+    result.template.replaces is none and result.template.weight == 1
+  }
+
   var draft = Draft { template: Template { rule }, members }
 
   // The nodes come first, so that an edge may be written above the nodes that it joins.
-  for at, part in parts { draft.add_if_node(at, part) }
-  for at, part in parts { draft.add_if_edge(at, part) }
+  for at, part in parts {
+    invariant draft.template.nodes.size == finished_nodes_in(parts[..at])
+    invariant draft.template.placeholders() == placeholder_nodes_in(parts[..at])
+    invariant draft.template.points_into(parts)
+
+    draft.add_if_node(at, part)
+  }
+
+  for at, part in parts {
+    invariant draft.template.placeholders()
+      == placeholder_nodes_in(parts) + placeholder_edges_in(parts[..at])
+    invariant draft.template.points_into(parts)
+
+    draft.add_if_edge(at, part)
+  }
+
   draft
 }
 
@@ -116,3 +173,35 @@ fn Draft.heirs(self, names: [Text]) -> List<Member> {
 fn Draft.refusal(self, take mistake: Mistake) -> BadRule {
   BadRule { rule: @template.rule, mistake }
 }
+
+pub spec fn are_of(templates: [Template], rules: [Rule]) -> Bool {
+  templates.size == rules.size and every at, each in templates {
+    each.is_of(rules[at])
+      and (each.rule is none) == (at == 0)
+      and (each.replaces is none) == (at == 0)
+  }
+}
+
+// Whether this template says what a rule does.
+pub spec fn Template.is_of(self, rule: Rule) -> Bool {
+  @rule == rule.name
+    and @replaces == rule.replaces
+    and @weight == rule.weight
+    and @has_parts(rule.fragment)
+}
+
+pub spec fn Template.has_parts(self, parts: [Part]) -> Bool {
+  @nodes.size == finished_nodes_in(parts)
+    and @placeholders() == placeholders_in(parts)
+    and @points_into(parts)
+}
+
+// Whether each node and hole has the position of a part that says the same.
+pub spec fn Template.points_into(self, parts: [Part]) -> Bool {
+  (every node in @nodes { meaning.has_node_at(parts, node.part, node.label) })
+    and every hole in @holes {
+      meaning.has_placeholder_at(parts, hole.part, hole.placeholder)
+    }
+}
+
+pub spec fn Template.placeholders(self) -> [Placeholder] { @holes.map(hole => hole.placeholder) }
