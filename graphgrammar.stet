@@ -42,7 +42,7 @@ pub type Grammar {
   plan: Plan,
 }
   claim 0 < @templates.size == @plan.productions.size and @plan.smallest.size == @numbers.size + 1
-  claim template.are_of(@templates, @written)
+  claim template.are_of(@templates, @written) and template.are_sound(@templates)
   claim numbering.is_of(@written, @numbers, @plan.productions)
 
 // Checks the rules, and works out the smallest way to finish each placeholder.

@@ -34,7 +34,7 @@ pub fn Heirs.of(self, label: Str) -> [Member] { @by_label.get(label) else @usual
 // The starting graph comes first.
 pub fn of_all(start: [Part], node_rules: [NodeRule], edge_rules: [EdgeRule]) -> List<Template> {
   spec written = meaning.rules_of(start, node_rules, edge_rules)
-  claim if succeeds { are_of(result, written) }
+  claim if succeeds { are_of(result, written) and are_sound(result) }
 
   var templates: List<Template> = [of_start(start)]
   for at, rule in node_rules {
@@ -55,26 +55,29 @@ pub fn of_all(start: [Part], node_rules: [NodeRule], edge_rules: [EdgeRule]) -> 
 }
 
 pub fn of_start(parts: [Part]) -> Template {
-  claim if succeeds { result.is_of(meaning.start_rule(parts)) }
+  claim if succeeds {
+    result.is_of(meaning.start_rule(parts)) and result.is_sound()
+  }
 
-  Draft.new(none, parts, Map()).template
+  Draft.new(none, parts, has_ends: false).template
 }
 
 pub fn of_edge_rule(rule: EdgeRule) -> Template {
-  claim if succeeds { result.is_of(meaning.edge_rule(rule)) }
+  claim if succeeds { result.is_of(meaning.edge_rule(rule)) and result.is_sound() }
 
-  ends = Map<Text, Member>.of_pairs([("from", :from), ("to", :to)])
-  draft = Draft.new(rule.name, rule.fragment, ends)
+  draft = Draft.new(rule.name, rule.fragment, has_ends: true)
   Template { ..draft.template, replaces: :edge(rule.replaces), weight: rule.weight }
 }
 
 pub fn of_node_rule(rule: NodeRule) -> Template {
-  claim if succeeds { result.is_of(meaning.node_rule(rule)) }
+  claim if succeeds { result.is_of(meaning.node_rule(rule)) and result.is_sound() }
 
-  draft = Draft.new(rule.name, rule.fragment, Map())
+  draft = Draft.new(rule.name, rule.fragment, has_ends: false)
   var incoming = Heirs { usual: draft.heirs(rule.incoming) }
   var outgoing = Heirs { usual: draft.heirs(rule.outgoing) }
   for inheritance in rule.by_label {
+    invariant draft.template.has_heirs(incoming) and draft.template.has_heirs(outgoing)
+
     :incoming(label, names) | :outgoing(label, names) = inheritance
     edit heirs = if inheritance is :incoming(_, _) { incoming } else { outgoing }
     if heirs.by_label.has(label) { fail draft.refusal(:repeated_label(label)) }
@@ -93,7 +96,7 @@ pub fn of_node_rule(rule: NodeRule) -> Template {
 // A template, and what each name in its fragment stands for.
 type Draft { template: Template, members: Map<Text, Member> }
 
-fn Draft.new(take rule: Text?, parts: [Part], take members: Map<Text, Member>) -> Draft {
+fn Draft.new(take rule: Text?, parts: [Part], has_ends: Bool) -> Draft {
   claim if succeeds {
     result.template.rule == rule and result.template.has_parts(parts)
   }
@@ -102,13 +105,22 @@ fn Draft.new(take rule: Text?, parts: [Part], take members: Map<Text, Member>) -
     result.template.replaces is none and result.template.weight == 1
   }
 
-  var draft = Draft { template: Template { rule }, members }
+  claim if succeeds {
+    result.is_sound(has_ends) and result.template.has_all_heirs()
+  }
+
+  var draft = Draft { template: Template { rule }, members: Map() }
+  if has_ends {
+    draft.members["from"] = :from
+    draft.members["to"] = :to
+  }
 
   // The nodes come first, so that an edge may be written above the nodes that it joins.
   for at, part in parts {
     invariant draft.template.nodes.size == finished_nodes_in(parts[..at])
     invariant draft.template.placeholders() == placeholder_nodes_in(parts[..at])
     invariant draft.template.points_into(parts)
+    invariant draft.is_sound(has_ends)
 
     draft.add_if_node(at, part)
   }
@@ -117,6 +129,7 @@ fn Draft.new(take rule: Text?, parts: [Part], take members: Map<Text, Member>) -
     invariant draft.template.placeholders()
       == placeholder_nodes_in(parts) + placeholder_edges_in(parts[..at])
     invariant draft.template.points_into(parts)
+    invariant draft.is_sound(has_ends)
 
     draft.add_if_edge(at, part)
   }
@@ -162,6 +175,8 @@ fn Draft.member(self, name: Str) -> Member {
 
 // A repeated heir is refused because it would double the same edges at each step.
 fn Draft.heirs(self, names: [Text]) -> List<Member> {
+  claim if succeeds and @is_sound(false) { @template.has_all(result) }
+
   var seen = Set<Text>()
   for name in names {
     if not seen.add(name) { fail @refusal(:repeated_heir(name)) }
@@ -205,3 +220,43 @@ pub spec fn Template.points_into(self, parts: [Part]) -> Bool {
 }
 
 pub spec fn Template.placeholders(self) -> [Placeholder] { @holes.map(hole => hole.placeholder) }
+
+pub spec fn are_sound(templates: [Template]) -> Bool {
+  every each in templates { each.is_sound() }
+}
+
+// Whether everything that a template refers to is there.
+pub spec fn Template.is_sound(self) -> Bool { @joins_members(@has_ends()) and @has_all_heirs() }
+
+pub spec fn Template.has_ends(self) -> Bool { @replaces is some(:edge(_)) }
+
+pub spec fn Template.has(self, member: Member, has_ends: Bool) -> Bool {
+  match member {
+    :node(index) => index < @nodes.size
+    :hole(index) => @holes.get(index) is some(hole) and hole.placeholder is :node(_)
+    :from | :to => has_ends
+  }
+}
+
+pub spec fn Template.joins_members(self, has_ends: Bool) -> Bool {
+  (every edge in @edges { @has(edge.from, has_ends) and @has(edge.to, has_ends) })
+    and every hole in @holes {
+      (hole.ends is none) == (hole.placeholder is :node(_))
+        and if hole.ends is some(ends) { @has(ends.0, has_ends) and @has(ends.1, has_ends) }
+    }
+}
+
+pub spec fn Template.has_all_heirs(self) -> Bool { @has_heirs(@incoming) and @has_heirs(@outgoing) }
+
+pub spec fn Template.has_heirs(self, heirs: Heirs) -> Bool {
+  @has_all(heirs.usual) and every _, members in heirs.by_label { @has_all(members) }
+}
+
+pub spec fn Template.has_all(self, heirs: [Member]) -> Bool {
+  every heir in heirs { @has(heir, false) }
+}
+
+spec fn Draft.is_sound(self, has_ends: Bool) -> Bool {
+  @template.joins_members(has_ends)
+    and every _, member in @members { @template.has(member, has_ends) }
+}
