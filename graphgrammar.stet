@@ -3,12 +3,15 @@
 
 pub module
 
+part proofs/graphgrammar
+
 import ./growth/assembly
-import ./growth/derivation { Room }
+import ./growth/derivation { Room, Step }
 import ./growth/numbering
 import ./growth/plan { Plan, Unfinishable }
 import ./growth/sizes { TooLarge }
 import ./growth/template { Template }
+import ./growth/wiring
 import ./meaning
 import ./rules
 
@@ -93,11 +96,14 @@ pub fn Grammar.grow<E>(
   max_idle_steps: Size? = none,
 ) -> Graph fails BudgetTooSmall | E {
   claim terminates
+  claim never panics
   claim (fails BudgetTooSmall) == (budget < @smallest_size())
   claim if succeeds { @smallest_size() <= result.nodes.size <= budget }
 
   limits = Room { nodes: budget, idle_steps: max_idle_steps else budget }
-  assembly.assemble(@templates, derivation.derive(@plan, 0, limits, draw))
+  steps = derivation.derive(@plan, 0, limits, draw)
+  proof steps_fit_templates(self, steps)
+  assembly.assemble(@templates, steps)
 }
 
 // The history refers to rules by name.

@@ -7,6 +7,7 @@ pub data OutOfNumbers {}
 // `grow` is proved for the closures that it's given, and this one may return any numbers, or fail.
 pub fn grow_from(grammar: Grammar, budget: Int, numbers: [u64], max_idle_steps: Size?) -> Graph {
   claim terminates
+  claim never panics
   claim if budget >= grammar.smallest_size() { succeeds or fails OutOfNumbers }
   claim if succeeds { result.nodes.size <= budget }
 

@@ -39,11 +39,29 @@ pub fn Graph.lineage(self, origin: Origin) -> List<Size> {
 }
 
 pub fn assemble(templates: [Template], steps: [Step]) -> Graph {
+  proved require wiring.fit(templates, steps)
+
+  claim never panics
   claim result.nodes.size == steps.sum(step => templates.get(step.production)?.nodes.size else 0)
 
   var nodes = List<Node>(), nodes_of = List.filled(steps.size, List<Size>())
   for at, step in steps {
-    for node in templates[step.production].nodes {
+    invariant nodes_of.size == steps.size and every index, made in nodes_of {
+      made.size == if index < at { templates[steps[index].production].nodes.size } else { 0 }
+    }
+
+    for count, node in templates[step.production].nodes {
+      invariant nodes_of.size == steps.size and every index, made in nodes_of {
+        made.size
+          == if index < at {
+            templates[steps[index].production].nodes.size
+          } else if index == at {
+            count
+          } else {
+            0
+          }
+      }
+
       nodes_of[at].push(nodes.size)
       nodes.push(Node { label: node.label, origin: origin_in(at, node.part) })
     }
@@ -70,6 +88,10 @@ fn edges_of(wires: [Wire]) -> List<Edge> {
 }
 
 fn history_of(templates: [Template], steps: [Step]) -> List<Replacement> {
+  proved require wiring.fit(templates, steps)
+
+  claim never panics
+
   var history = List<Replacement>()
   for step in steps[1..] {
     slot = step.fills else panic("each step after the start fills a slot")

@@ -77,3 +77,11 @@ pub spec fn are_numbers_of(holes: [Size], placeholders: [Placeholder], numbers: 
   holes.size == placeholders.size
     and every at, hole in holes { numbers.get(placeholders[at]) == hole }
 }
+
+pub proof fn numbers_are_distinct(numbers: Numbers) {
+  require is_in_order(numbers)
+
+  claim every placeholder, at in numbers {
+    at < numbers.size and numbers.entry_list()[at].key == placeholder
+  }
+}

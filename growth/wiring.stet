@@ -4,7 +4,10 @@
 // their ends. So the wiring doesn't depend on the order of the steps, and can wait until all of
 // them are known. Each end of an edge is then handed down from heir to heir, until it reaches
 // finished nodes.
-import ./derivation { Step }
+
+part proofs/wiring
+
+import ./derivation { Step, times_filled }
 import ./template { FinishedEdge, Member, Template }
 
 // One of a step's finished edges. The graph has a copy of it from each source to each target.
@@ -37,38 +40,98 @@ pub fn connect(
   node_count: ProofOnly<Int>,
 ) -> List<Wire> {
   proved require every made in nodes_of { are_below(made, node_count) }
+  proved require fit(templates, steps) and has_nodes_for(templates, steps, nodes_of)
+
+  claim never panics
   claim stay_below(result, node_count)
 
   frames = frames_of(templates, steps, nodes_of)
   prove every frame in frames { frame.is_below(node_count) }
   var board = Board { wires: [], attached: List.filled(steps.size, Map()) }
   for at, step in steps {
-    for edge in templates[step.production].edges { board.add(at, edge, frames[at]) }
+    invariant board.is_sound(steps.size) and stay_below(board.wires, node_count)
+
+    for edge in templates[step.production].edges {
+      invariant board.is_sound(steps.size) and stay_below(board.wires, node_count)
+
+      board.add(at, edge, frames[at])
+    }
   }
 
   // An heir is replaced after its parent, so all its wires have arrived when its turn comes.
-  for at, step in steps { board.hand_down(at, templates[step.production], frames[at]) }
+  for at, step in steps {
+    invariant board.is_sound(steps.size) and stay_below(board.wires, node_count)
+
+    board.hand_down(at, templates[step.production], frames[at])
+  }
+
   take board.wires
 }
 
 fn frames_of(templates: [Template], steps: [Step], nodes_of: [List<Size>]) -> List<Frame> {
+  proved require fit(templates, steps) and has_nodes_for(templates, steps, nodes_of)
+
+  claim never panics
+  claim result.size == steps.size
+    and every at, frame in result { frame.suits(templates[steps[at].production], steps.size) }
   claim every count: Int {
     if every made in nodes_of { are_below(made, count) } {
       every frame in result { frame.is_below(count) }
     }
   }
 
-  var frames = List<Frame>()
+  var frames = frames_without_ends(templates, steps, nodes_of)
   for at, step in steps {
-    fillers = List<Size?>.filled(templates[step.production].holes.size, none)
-    frames.push(Frame { nodes: nodes_of[at], fillers, ends: none })
-    if step.fills is some(slot) { frames[slot.step].fillers[slot.hole] = at }
-  }
+    invariant frames.size == steps.size and every index, frame in frames {
+      frame.nodes == nodes_of[index] and frame.has_fillers(templates, steps, index)
+    }
 
-  for at, step in steps {
+    invariant every index in 0..at {
+      frames[index].suits(templates[steps[index].production], steps.size)
+    }
+
     slot = step.fills else continue
     (source, target) = templates[steps[slot.step].production].holes[slot.hole].ends else continue
     frames[at].ends = (frames[slot.step].vertex(source), frames[slot.step].vertex(target))
+  }
+
+  frames
+}
+
+fn frames_without_ends(
+  templates: [Template],
+  steps: [Step],
+  nodes_of: [List<Size>],
+) -> List<Frame> {
+  proved require fit(templates, steps) and has_nodes_for(templates, steps, nodes_of)
+
+  claim never panics
+  claim result.size == steps.size and every at, frame in result {
+    frame.nodes == nodes_of[at] and frame.has_fillers(templates, steps, at) and frame.ends is none
+  }
+
+  var frames = List<Frame>()
+  for at, step in steps {
+    invariant frames.size == at and every index, frame in frames {
+      frame.nodes == nodes_of[index]
+        and frame.ends is none
+        and frame.fillers.size == templates[steps[index].production].holes.size
+    }
+
+    invariant every index, frame in frames {
+      every hole, filler in frame.fillers {
+        if filler is some(found) {
+          fills(steps, found, index, hole)
+        } else {
+          times_filled(steps[..at], index, hole) == 0
+        }
+      }
+    }
+
+    fillers = List<Size?>.filled(templates[step.production].holes.size, none)
+    prove every hole in 0..fillers.size { times_filled(steps[..at + 1], at, hole) == 0 }
+    frames.push(Frame { nodes: nodes_of[at], fillers, ends: none })
+    if step.fills is some(slot) { frames[slot.step].fillers[slot.hole] = at }
   }
 
   frames
@@ -85,6 +148,14 @@ fn Frame.vertex(self, member: Member) -> Vertex {
 
 fn Board.add(edit self, step: Size, edge: FinishedEdge, frame: Frame) {
   from edge
+  proved require @is_sound(@attached.size)
+  proved require frame.has(edge.from, @attached.size) and frame.has(edge.to, @attached.size)
+
+  claim never panics
+  claim @is_sound(old @attached.size)
+  claim every count: Int {
+    if frame.is_below(count) and stay_below(old @wires, count) { stay_below(@wires, count) }
+  }
 
   wire = @wires.size
   @wires.push(Wire { step, part: edge.part, label: edge.label })
@@ -93,6 +164,15 @@ fn Board.add(edit self, step: Size, edge: FinishedEdge, frame: Frame) {
 }
 
 fn Board.hand_down(edit self, step: Size, source: Template, frame: Frame) {
+  proved require @is_sound(@attached.size) and step < @attached.size
+  proved require source.has_all_heirs() and frame.suits(source, @attached.size)
+
+  claim never panics
+  claim @is_sound(old @attached.size)
+  claim every count: Int {
+    if frame.is_below(count) and stay_below(old @wires, count) { stay_below(@wires, count) }
+  }
+
   for kind, wires in take replace(edit @attached[step], Map()) {
     heirs = match kind.direction {
       :incoming => source.incoming.of(kind.label)
@@ -108,6 +188,15 @@ fn Board.hand_down(edit self, step: Size, source: Template, frame: Frame) {
 
 fn Board.attach(edit self, vertex: Vertex, kind: Kind, take wires: List<Size>) {
   from kind
+  proved require @is_sound(@attached.size)
+    and vertex.is_among(@attached.size)
+    and are_below(wires, @wires.size)
+
+  claim never panics
+  claim @is_sound(old @attached.size) and @wires.size == old @wires.size
+  claim every count: Int {
+    if vertex.is_below(count) and stay_below(old @wires, count) { stay_below(@wires, count) }
+  }
 
   match vertex {
     :node(node) => for wire in wires {
@@ -125,6 +214,41 @@ fn Board.attach(edit self, vertex: Vertex, kind: Kind, take wires: List<Size>) {
   }
 }
 
+// Whether the steps leave no placeholder: each hole is filled exactly once, by a later step, with a
+// rule for that hole's own placeholder.
+pub spec fn fit(templates: [Template], steps: [Step]) -> Bool {
+  template.are_sound(templates)
+    and steps.size > 0
+    and (every step in steps { step.production < templates.size })
+    and (every at, step in steps {
+      used = templates[step.production]
+      if step.fills is some(slot) {
+        slot.step < at
+          and used.rule is not none
+          and templates[steps[slot.step].production].holes.get(slot.hole) is some(hole)
+          and used.replaces == hole.placeholder
+      } else {
+        at == 0 and used.replaces is none
+      }
+    })
+    and every at, step in steps {
+      every hole in 0..templates[step.production].holes.size { times_filled(steps, at, hole) == 1 }
+    }
+}
+
+pub spec fn has_nodes_for(templates: [Template], steps: [Step], nodes_of: [List<Size>]) -> Bool {
+  nodes_of.size == steps.size and every at, step in steps {
+    templates.get(step.production)?.nodes.size == nodes_of[at].size
+  }
+}
+
+pub spec fn fills(steps: [Step], filler: Int, step: Int, hole: Int) -> Bool {
+  steps.get(filler) is some(found)
+    and found.fills is some(slot)
+    and slot.step == step
+    and slot.hole == hole
+}
+
 pub spec fn are_below(nodes: [Size], count: Int) -> Bool {
   every node in nodes { node < count }
 }
@@ -133,13 +257,4 @@ pub spec fn stay_below(wires: [Wire], count: Int) -> Bool {
   every wire in wires {
     are_below(wire.sources, count) and are_below(wire.targets, count)
   }
-}
-
-spec fn Vertex.is_below(self, count: Int) -> Bool {
-  if self is :node(node) { node < count }
-}
-
-spec fn Frame.is_below(self, count: Int) -> Bool {
-  are_below(@nodes, count)
-    and if @ends is some(ends) { ends.0.is_below(count) and ends.1.is_below(count) }
 }
