@@ -6,14 +6,30 @@ pub module
 part proofs/graphgrammar
 
 import ./growth/assembly
-import ./growth/derivation { Room, Step }
+import ./growth/derivation { Room }
 import ./growth/numbering
 import ./growth/plan { Plan, Unfinishable }
 import ./growth/sizes { TooLarge }
-import ./growth/template { Template }
+import ./growth/template
 import ./growth/wiring
 import ./meaning
 import ./rules
+
+pub type Slot = derivation.Slot
+
+pub type Step = derivation.Step
+
+pub type Heirs = template.Heirs
+
+pub type Hole = template.Hole
+
+pub type Member = template.Member
+
+pub type FinishedEdge = template.FinishedEdge
+
+pub type FinishedNode = template.FinishedNode
+
+pub type Template = template.Template
 
 pub type Rule = meaning.Rule
 

@@ -24,13 +24,31 @@ pub type Graph {
 }
   // No edge dangles.
   claim every edge in @edges { edge.from < @nodes.size and edge.to < @nodes.size }
+  // Every origin is in the history, and a placeholder is made before it's replaced.
+  claim every node in @nodes { node.origin.is_before(@history.size) }
+  claim every edge in @edges { edge.origin.is_before(@history.size) }
+  claim every at, entry in @history { entry.origin.is_before(at) }
 
 // Returns the positions in the history of the replacements that led to something, earliest first.
 pub fn Graph.lineage(self, origin: Origin) -> List<Size> {
   require if origin.step is some(last) { last < @history.size }
 
+  claim terminates
+  claim never panics
+  claim result.last() == origin.step
+  claim every at, step in result {
+    step < @history.size and @history[step].origin.step == result.get(at - 1)
+  }
+
   var steps = List<Size>(), next = origin.step
   while next is some(step) {
+    invariant (steps.first() else next) == origin.step and (next else -1) < @history.size
+    invariant every at, each in steps {
+      each < @history.size and @history[each].origin.step == (steps.get(at + 1) else next)
+    }
+
+    decreases (next else -1) + 1
+
     steps.push(step)
     next = @history[step].origin.step
   }
@@ -43,6 +61,23 @@ pub fn assemble(templates: [Template], steps: [Step]) -> Graph {
 
   claim never panics
   claim result.nodes.size == steps.sum(step => templates.get(step.production)?.nodes.size else 0)
+  claim every node in result.nodes { node.is_made_by(templates, steps) }
+  claim result.history.size == steps.size - 1 and records(result.history, templates, steps)
+
+  (nodes, nodes_of) = place_nodes(templates, steps)
+  edges = edges_of(wiring.connect(templates, steps, nodes_of, proof_only(nodes.size)))
+  Graph { nodes, edges, history: history_of(templates, steps) }
+}
+
+// Returns the graph's nodes, and the positions among them of each step's.
+fn place_nodes(templates: [Template], steps: [Step]) -> (List<Node>, List<List<Size>>) {
+  proved require every step in steps { step.production < templates.size }
+
+  claim never panics
+  claim result.0.size == steps.sum(step => templates.get(step.production)?.nodes.size else 0)
+  claim every node in result.0 { node.is_made_by(templates, steps) }
+  claim wiring.has_nodes_for(templates, steps, result.1)
+  claim every made in result.1 { wiring.are_below(made, result.0.size) }
 
   var nodes = List<Node>(), nodes_of = List.filled(steps.size, List<Size>())
   for at, step in steps {
@@ -67,13 +102,16 @@ pub fn assemble(templates: [Template], steps: [Step]) -> Graph {
     }
   }
 
-  edges = edges_of(wiring.connect(templates, steps, nodes_of, proof_only(nodes.size)))
-  Graph { nodes, edges, history: history_of(templates, steps) }
+  (nodes, nodes_of)
 }
 
 fn edges_of(wires: [Wire]) -> List<Edge> {
   claim every edge in result {
-    any wire in wires { wire.sources.has(edge.from) and wire.targets.has(edge.to) }
+    any wire in wires {
+      wire.sources.has(edge.from)
+        and wire.targets.has(edge.to)
+        and edge.origin.is_at(wire.step, wire.part)
+    }
   }
 
   var edges = List<Edge>()
@@ -91,9 +129,12 @@ fn history_of(templates: [Template], steps: [Step]) -> List<Replacement> {
   proved require wiring.fit(templates, steps)
 
   claim never panics
+  claim result.size == steps.size - 1 and records(result, templates, steps)
 
   var history = List<Replacement>()
-  for step in steps[1..] {
+  for at, step in steps[1..] {
+    invariant history.size == at and records(history, templates, steps)
+
     slot = step.fills else panic("each step after the start fills a slot")
     rule = templates[step.production].rule else panic("the start is only used once")
     hole = templates[steps[slot.step].production].holes[slot.hole]
@@ -107,4 +148,38 @@ fn history_of(templates: [Template], steps: [Step]) -> List<Replacement> {
 // A derivation's first step is the starting graph, which the history leaves out.
 fn origin_in(step: Size, part: Size) -> Origin {
   Origin { step: if step == 0 { none } else { step - 1 }, part }
+}
+
+// The position among a derivation's steps of the one that made something.
+pub spec fn Origin.maker(self) -> Int {
+  if @step is some(step) { step + 1 } else { 0 }
+}
+
+pub spec fn Origin.is_at(self, maker: Int, part: Int) -> Bool {
+  @maker() == maker and @part == part
+}
+
+pub spec fn Origin.is_before(self, end: Int) -> Bool {
+  if @step is some(step) { step < end }
+}
+
+pub spec fn Node.is_made_by(self, templates: [Template], steps: [Step]) -> Bool {
+  steps.get(@origin.maker()) is some(step)
+    and templates.get(step.production) is some(used)
+    and any node in used.nodes { node.part == @origin.part and node.label == @label }
+}
+
+// Whether each entry has the rule of its step, and the hole that the step fills.
+pub spec fn records(history: [Replacement], templates: [Template], steps: [Step]) -> Bool {
+  every at, entry in history {
+    steps.get(at + 1) is some(step)
+      and templates.get(step.production) is some(used)
+      and step.fills is some(slot)
+      and steps.get(slot.step) is some(parent)
+      and templates.get(parent.production) is some(source)
+      and source.holes.get(slot.hole) is some(hole)
+      and used.rule == entry.rule
+      and entry.replaced == hole.placeholder
+      and entry.origin.is_at(slot.step, hole.part)
+  }
 }

@@ -44,6 +44,7 @@ pub fn connect(
 
   claim never panics
   claim stay_below(result, node_count)
+  claim every wire in result { wire.step < steps.size }
 
   frames = frames_of(templates, steps, nodes_of)
   prove every frame in frames { frame.is_below(node_count) }
@@ -148,7 +149,7 @@ fn Frame.vertex(self, member: Member) -> Vertex {
 
 fn Board.add(edit self, step: Size, edge: FinishedEdge, frame: Frame) {
   from edge
-  proved require @is_sound(@attached.size)
+  proved require @is_sound(@attached.size) and step < @attached.size
   proved require frame.has(edge.from, @attached.size) and frame.has(edge.to, @attached.size)
 
   claim never panics

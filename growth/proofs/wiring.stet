@@ -40,7 +40,9 @@ spec fn Frame.has_fillers(self, templates: [Template], steps: [Step], at: Int) -
 }
 
 spec fn Board.is_sound(self, step_count: Int) -> Bool {
-  @attached.size == step_count and every kinds in @attached {
-    every _, wires in kinds { are_below(wires, @wires.size) }
-  }
+  @attached.size == step_count
+    and (every wire in @wires { wire.step < step_count })
+    and every kinds in @attached {
+      every _, wires in kinds { are_below(wires, @wires.size) }
+    }
 }
