@@ -62,6 +62,7 @@ pub type Grammar {
 }
   claim 0 < @templates.size == @plan.productions.size and @plan.smallest.size == @numbers.size + 1
   claim template.are_of(@templates, @written) and template.are_sound(@templates)
+  claim meaning.have_distinct_names(@written)
   claim numbering.is_of(@written, @numbers, @plan.productions)
 
 // Checks the rules, and works out the smallest way to finish each placeholder.
@@ -115,15 +116,25 @@ pub fn Grammar.grow<E>(
   claim never panics
   claim (fails BudgetTooSmall) == (budget < @smallest_size())
   claim if succeeds { @smallest_size() <= result.nodes.size <= budget }
+  claim if succeeds { meaning.leaves_no_placeholder(@written, result) }
+  claim if succeeds { meaning.replaces_nothing_twice(result) }
+  claim if succeeds { meaning.replacements_are_as_written(@written, result) }
+  claim if succeeds { meaning.nodes_are_as_written(@written, result) }
 
   limits = Room { nodes: budget, idle_steps: max_idle_steps else budget }
   steps = derivation.derive(@plan, 0, limits, draw)
   proof steps_fit_templates(self, steps)
-  assembly.assemble(@templates, steps)
+  graph = assembly.assemble(@templates, steps)
+  proof history_is_true(@written, @templates, steps, graph)
+  graph
 }
 
 // The history refers to rules by name.
 fn check_rule_names(templates: [Template]) {
+  claim succeeds == every at, each in templates {
+    every earlier in 0..at { templates[earlier].rule != each.rule }
+  }
+
   var names = Set<Text?>()
   for each in templates {
     if not names.add(each.rule) {

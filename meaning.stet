@@ -1,4 +1,5 @@
 // What a grammar means, in terms of just the rules that its author wrote. Only claims use this.
+import ./growth/assembly { Graph, Origin }
 import ./growth/sizes { Weight }
 import ./rules { EdgeRule, NodeRule, Part, Placeholder }
 
@@ -78,5 +79,55 @@ pub spec fn placeholder_edges_in(fragment: [Part]) -> [Placeholder] {
 pub spec fn mentions(rules: [Rule], placeholder: Placeholder) -> Bool {
   any rule in rules {
     rule.replaces == placeholder or placeholders_in(rule.fragment).has(placeholder)
+  }
+}
+
+pub spec fn have_distinct_names(rules: [Rule]) -> Bool {
+  every at, rule in rules {
+    every earlier in 0..at { rules[earlier].name != rule.name }
+  }
+}
+
+// The rule that a graph's history names for a step. The starting graph is step 0, and the history
+// follows it.
+pub spec fn rule_used(rules: [Rule], graph: Graph, step: Int) -> Rule? {
+  rules.first_where(rule => rule.name == graph.history.get(step - 1)?.rule)
+}
+
+// Whether each node was written, with its label, where its origin says.
+pub spec fn nodes_are_as_written(rules: [Rule], graph: Graph) -> Bool {
+  every node in graph.nodes {
+    rule_used(rules, graph, node.origin.maker()) is some(maker)
+      and has_node_at(maker.fragment, node.origin.part, node.label)
+  }
+}
+
+// Whether each replacement is of a placeholder that was written where its origin says, and by a
+// rule for that placeholder.
+pub spec fn replacements_are_as_written(rules: [Rule], graph: Graph) -> Bool {
+  every at, entry in graph.history {
+    rule_used(rules, graph, entry.origin.maker()) is some(maker)
+      and has_placeholder_at(maker.fragment, entry.origin.part, entry.replaced)
+      and rule_used(rules, graph, at + 1) is some(rule)
+      and rule.replaces == entry.replaced
+  }
+}
+
+// Whether the history replaces each placeholder in the start, and in each fragment that it uses.
+pub spec fn leaves_no_placeholder(rules: [Rule], graph: Graph) -> Bool {
+  every step in 0..=graph.history.size {
+    rule_used(rules, graph, step) is some(rule) and every at, part in rule.fragment {
+      placeholder_of(part) is none or is_replaced(graph, step, at)
+    }
+  }
+}
+
+pub spec fn is_replaced(graph: Graph, step: Int, part: Int) -> Bool {
+  any entry in graph.history { entry.origin.is_at(step, part) }
+}
+
+pub spec fn replaces_nothing_twice(graph: Graph) -> Bool {
+  every at, entry in graph.history {
+    every earlier in 0..at { graph.history[earlier].origin != entry.origin }
   }
 }

@@ -121,6 +121,11 @@ fn Draft.new(take rule: Text?, parts: [Part], has_ends: Bool) -> Draft {
     invariant draft.template.placeholders() == placeholder_nodes_in(parts[..at])
     invariant draft.template.points_into(parts)
     invariant draft.is_sound(has_ends)
+    invariant draft.template.has_distinct_holes()
+    invariant every hole in draft.template.holes { hole.part < at and hole.placeholder is :node(_) }
+    invariant every done in 0..at {
+      if parts[done] is :placeholder_node(_, _) { draft.template.has_hole_for(done) }
+    }
 
     draft.add_if_node(at, part)
   }
@@ -130,6 +135,13 @@ fn Draft.new(take rule: Text?, parts: [Part], has_ends: Bool) -> Draft {
       == placeholder_nodes_in(parts) + placeholder_edges_in(parts[..at])
     invariant draft.template.points_into(parts)
     invariant draft.is_sound(has_ends)
+    invariant draft.template.has_distinct_holes()
+    invariant every hole in draft.template.holes { hole.part < at or hole.placeholder is :node(_) }
+    invariant every done, each in parts {
+      if each is :placeholder_node(_, _) or (done < at and each is :placeholder_edge(_, _, _)) {
+        draft.template.has_hole_for(done)
+      }
+    }
 
     draft.add_if_edge(at, part)
   }
@@ -209,6 +221,18 @@ pub spec fn Template.has_parts(self, parts: [Part]) -> Bool {
   @nodes.size == finished_nodes_in(parts)
     and @placeholders() == placeholders_in(parts)
     and @points_into(parts)
+    and @has_distinct_holes()
+    and every at, part in parts { meaning.placeholder_of(part) is none or @has_hole_for(at) }
+}
+
+pub spec fn Template.has_hole_for(self, part: Int) -> Bool {
+  any hole in @holes { hole.part == part }
+}
+
+pub spec fn Template.has_distinct_holes(self) -> Bool {
+  every at, hole in @holes {
+    every earlier in 0..at { @holes[earlier].part != hole.part }
+  }
 }
 
 // Whether each node and hole has the position of a part that says the same.

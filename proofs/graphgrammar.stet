@@ -18,3 +18,110 @@ proof fn steps_fit_templates(grammar: Grammar, steps: [Step]) {
       }
   }
 }
+
+// What `assemble` is given, and what it claims of its graph.
+spec fn is_assembled(rules: [Rule], templates: [Template], steps: [Step], graph: Graph) -> Bool {
+  template.are_of(templates, rules)
+    and meaning.have_distinct_names(rules)
+    and wiring.fit(templates, steps)
+    and graph.history.size == steps.size - 1
+    and assembly.records(graph.history, templates, steps)
+    and every node in graph.nodes { node.is_made_by(templates, steps) }
+}
+
+proof fn history_is_true(rules: [Rule], templates: [Template], steps: [Step], graph: Graph) {
+  require is_assembled(rules, templates, steps, graph)
+
+  claim meaning.nodes_are_as_written(rules, graph)
+  claim meaning.replacements_are_as_written(rules, graph)
+  claim meaning.leaves_no_placeholder(rules, graph)
+  claim meaning.replaces_nothing_twice(graph)
+
+  prove every at, step in steps {
+    meaning.rule_used(rules, graph, at) == rules[step.production]
+  } by {
+    name_finds_its_rule(rules, templates, steps, graph, at)
+  }
+
+  prove every at, step in steps {
+    every position, part in rules[step.production].fragment {
+      if meaning.placeholder_of(part) is not none { meaning.is_replaced(graph, at, position) }
+    }
+  } by {
+    placeholder_is_replaced(rules, templates, steps, graph, at)
+  }
+
+  prove every at, entry in graph.history {
+    every earlier in 0..at { graph.history[earlier].origin != entry.origin }
+  } by {
+    origins_differ(rules, templates, steps, graph, earlier, at)
+  }
+}
+
+proof fn name_finds_its_rule(
+  rules: [Rule],
+  templates: [Template],
+  steps: [Step],
+  graph: Graph,
+  at: Int,
+) {
+  require is_assembled(rules, templates, steps, graph) and 0 <= at < steps.size
+
+  claim meaning.rule_used(rules, graph, at) == rules[steps[at].production]
+
+  prove graph.history.get(at - 1)?.rule == rules[steps[at].production].name
+}
+
+proof fn placeholder_is_replaced(
+  rules: [Rule],
+  templates: [Template],
+  steps: [Step],
+  graph: Graph,
+  at: Int,
+) {
+  require is_assembled(rules, templates, steps, graph) and 0 <= at < steps.size
+
+  claim every hole in templates[steps[at].production].holes {
+    meaning.is_replaced(graph, at, hole.part)
+  }
+
+  prove every index, hole in templates[steps[at].production].holes {
+    meaning.is_replaced(graph, at, hole.part)
+  } by {
+    prove derivation.times_filled(steps, at, index) == 1
+    found =
+      steps.find_where(step => step.fills is some(slot) and slot.step == at and slot.hole == index)
+    prove found is some(filler)
+      and filler > 0
+      and graph.history[filler - 1].origin.is_at(at, hole.part)
+  }
+}
+
+proof fn origins_differ(
+  rules: [Rule],
+  templates: [Template],
+  steps: [Step],
+  graph: Graph,
+  first: Int,
+  second: Int,
+) {
+  require is_assembled(rules, templates, steps, graph) and 0 <= first < second < graph.history.size
+
+  claim graph.history[first].origin != graph.history[second].origin
+
+  if steps[first + 1].fills is some(slot) {
+    prove derivation.times_filled(steps, slot.step, slot.hole) == 1
+    only_one_fills(steps, slot, first + 1, second + 1)
+    prove templates[steps[slot.step].production].has_distinct_holes()
+  }
+}
+
+proof fn only_one_fills(steps: [Step], slot: derivation.Slot, first: Int, second: Int) {
+  require 0 <= first < second < steps.size and steps[first].fills == slot
+  require derivation.times_filled(steps, slot.step, slot.hole) == 1
+
+  claim steps[second].fills != slot
+
+  prove derivation.times_filled(steps[..second], slot.step, slot.hole) >= 1
+  prove derivation.times_filled(steps[second..], slot.step, slot.hole) == 0
+}
