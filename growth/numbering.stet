@@ -12,9 +12,11 @@ pub fn number(
 ) -> (Numbers, List<Production>) {
   proved require template.are_of(templates, written)
   claim is_of(written, result.0, result.1)
+  claim sizes.are_within(result.1, result.0.size + 1)
 
   numbers = number_placeholders(templates)
   productions = templates.map(each => production_of(each, numbers))
+  proof numbers_are_distinct(numbers)
   (numbers, productions)
 }
 

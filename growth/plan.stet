@@ -1,6 +1,6 @@
 // Works out, before anything grows, what it costs to choose each production.
 import graph
-import ./sizes { Finish, Production }
+import ./sizes { Finish, Production, are_within, is_within }
 
 // What a production uses up, beyond what was reserved for the placeholder that it replaces.
 //
@@ -56,10 +56,6 @@ pub spec fn descends(production: Production, levels: [Size]) -> Bool {
   }
 }
 
-pub spec fn is_within(production: Production, count: Int) -> Bool {
-  production.placeholder < count and every hole in production.holes { hole < count }
-}
-
 pub spec fn reserved(smallest: [Size], placeholder: Size) -> Int {
   smallest.get(placeholder) else 0
 }
@@ -71,6 +67,8 @@ pub spec fn least_size(production: Production, smallest: [Size]) -> Int {
 pub data Unfinishable { placeholders: List<Size> }
 
 pub fn Plan.new(placeholder_count: Size, take productions: List<Production>) -> Plan {
+  proved require are_within(productions, placeholder_count)
+
   claim if succeeds {
     result.productions == old productions and result.smallest.size == placeholder_count
   }
@@ -99,10 +97,14 @@ pub fn Plan.smallest_with(self, index: Size) -> Int {
 }
 
 fn finish_all(placeholder_count: Size, productions: [Production]) -> List<Finish> {
+  proved require are_within(productions, placeholder_count)
+
   claim if succeeds { result.size == placeholder_count }
 
   var finishes = List<Finish>(), placeholders = List<Size>()
   for placeholder, found in sizes.smallest_finishes(placeholder_count, productions) {
+    invariant finishes.size + placeholders.size == placeholder
+
     if found is some(finish) { finishes.push(finish) } else { placeholders.push(placeholder) }
   }
 
