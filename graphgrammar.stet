@@ -3,13 +3,13 @@
 
 pub module
 
-part proofs/graphgrammar
+part proofs/finishing, proofs/history
 
 import ./growth/assembly
 import ./growth/derivation { Room }
-import ./growth/numbering
+import ./growth/numbering { Numbers }
 import ./growth/plan { Plan, Unfinishable }
-import ./growth/sizes { TooLarge }
+import ./growth/sizes { Finish, Production, TooLarge }
 import ./growth/template
 import ./growth/wiring
 import ./meaning
@@ -57,7 +57,7 @@ pub type Replacement = assembly.Replacement
 pub type Grammar {
   pub readonly written: ProofOnly<List<Rule>>,
   templates: List<Template>,
-  numbers: Map<Placeholder, Size>,
+  numbers: Numbers,
   plan: Plan,
 }
   claim 0 < @templates.size == @plan.productions.size and @plan.smallest.size == @numbers.size + 1
@@ -93,11 +93,23 @@ pub fn Grammar.new(
 }
 
 // The number of nodes in the smallest finished graph, which is the least budget that will do.
-pub fn Grammar.smallest_size(self) -> Int { @plan.smallest_with(0) }
+pub fn Grammar.smallest_size(self) -> Int {
+  claim meaning.is_smallest(@written, none, result)
+
+  proof start_is_one_rule(@written, @numbers, @plan.productions, @plan.finishes)
+  proof finish_is_true(@written, @numbers, @plan.productions, @plan.finishes, none)
+  @plan.smallest_with(0)
+}
 
 // The fewest nodes that a placeholder can turn into, or none if the grammar doesn't mention it. For
 // an edge, that doesn't count its two ends.
 pub fn Grammar.smallest_size_of(self, placeholder: Placeholder) -> Size? {
+  claim never panics
+  claim (result is not none) == meaning.mentions(@written, placeholder)
+  claim if result is some(size) { meaning.is_smallest(@written, placeholder, size) }
+
+  proof numbering.numbers_are_distinct(@numbers)
+  proof finish_is_true(@written, @numbers, @plan.productions, @plan.finishes, placeholder)
   @plan.smallest[try @numbers.get(placeholder)]
 }
 

@@ -82,6 +82,37 @@ pub spec fn mentions(rules: [Rule], placeholder: Placeholder) -> Bool {
   }
 }
 
+// Any way at all to finish a placeholder: the position of a rule, and a way to finish each of the
+// placeholders in its fragment.
+pub spec data Way { rule: Int, inner: List<Way> }
+
+// In these three, a `goal` of none stands for the whole graph.
+pub spec fn finishes(rules: [Rule], way: Way, goal: Placeholder?) -> Bool {
+  rules.get(way.rule) is some(rule)
+    and rule.replaces == goal
+    and way.inner.size == placeholders_in(rule.fragment).size
+    and every at, inner in way.inner { finishes(rules, inner, placeholders_in(rule.fragment)[at]) }
+}
+
+pub spec fn can_finish(rules: [Rule], goal: Placeholder?) -> Bool {
+  any way: Way { finishes(rules, way, goal) }
+}
+
+// Whether some way to finish has this many nodes, and none has fewer.
+pub spec fn is_smallest(rules: [Rule], goal: Placeholder?, size: Int) -> Bool {
+  (any way: Way {
+    finishes(rules, way, goal) and node_count(rules, way) == size
+  })
+    and every way: Way {
+      if finishes(rules, way, goal) { node_count(rules, way) >= size }
+    }
+}
+
+pub spec fn node_count(rules: [Rule], way: Way) -> Int {
+  rule = rules.get(way.rule) else return 0
+  finished_nodes_in(rule.fragment) + way.inner.sum(inner => node_count(rules, inner))
+}
+
 pub spec fn have_distinct_names(rules: [Rule]) -> Bool {
   every at, rule in rules {
     every earlier in 0..at { rules[earlier].name != rule.name }

@@ -1,6 +1,6 @@
 // Works out, before anything grows, what it costs to choose each production.
 import graph
-import ./sizes { Finish, Production, are_within, is_within }
+import ./sizes { Finish, Production, are_smallest, are_within, is_within }
 
 // What a production uses up, beyond what was reserved for the placeholder that it replaces.
 //
@@ -17,9 +17,12 @@ pub type Plan {
   pub readonly smallest: List<Size>,  // The fewest nodes that each placeholder can turn into.
   pub readonly candidates: List<List<Size>>,  // The productions that replace each placeholder.
   pub readonly levels: ProofOnly<List<Size>>,
+  pub readonly finishes: ProofOnly<List<Finish?>>,
 }
   claim @costs.size == @productions.size and @candidates.size == @smallest.size
   claim every production in @productions { is_within(production, @smallest.size) }
+  claim @finishes.size == @smallest.size and are_smallest(@productions, @finishes, @smallest.size)
+  claim every placeholder, size in @smallest { @finishes[placeholder]?.size == size }
   // A production's cost is just what it needs beyond the smallest size of what it replaces.
   claim every index, production in @productions {
     reserved(@smallest, production.placeholder) + @costs[index].nodes
@@ -66,6 +69,14 @@ pub spec fn least_size(production: Production, smallest: [Size]) -> Int {
 
 pub data Unfinishable { placeholders: List<Size> }
 
+// Whether some placeholders have no finish, and these are just those.
+pub spec fn Unfinishable.lists(self, finishes: [Finish?]) -> Bool {
+  @placeholders.size > 0 and every placeholder: Size {
+    @placeholders.has(placeholder)
+      == (placeholder < finishes.size and finishes[placeholder] is none)
+  }
+}
+
 pub fn Plan.new(placeholder_count: Size, take productions: List<Production>) -> Plan {
   proved require are_within(productions, placeholder_count)
 
@@ -73,7 +84,14 @@ pub fn Plan.new(placeholder_count: Size, take productions: List<Production>) -> 
     result.productions == old productions and result.smallest.size == placeholder_count
   }
 
-  finishes = finish_all(placeholder_count, productions)
+  claim if fails Unfinishable(stuck) {
+    any finishes: List<Finish?> {
+      are_smallest(old productions, finishes, placeholder_count) and stuck.lists(finishes)
+    }
+  }
+
+  found = sizes.smallest_finishes(placeholder_count, productions)
+  finishes = finish_all(found)
   smallest: List<Size> = finishes.map(finish => finish.size)
   levels = levels_of(productions, smallest, finishes)
   costs = productions.map(production => cost_of(production, smallest, levels))
@@ -84,7 +102,14 @@ pub fn Plan.new(placeholder_count: Size, take productions: List<Production>) -> 
     panic("each smallest finish begins with a free production")
   }
 
-  Plan { productions, costs, smallest, candidates, levels: proof_only(levels) }
+  Plan {
+    productions,
+    costs,
+    smallest,
+    candidates,
+    levels: proof_only(levels),
+    finishes: proof_only(found),
+  }
 }
 
 // The fewest nodes that a placeholder can turn into if this production replaces it.
@@ -96,16 +121,25 @@ pub fn Plan.smallest_with(self, index: Size) -> Int {
   @smallest[@productions[index].placeholder] + @costs[index].nodes
 }
 
-fn finish_all(placeholder_count: Size, productions: [Production]) -> List<Finish> {
-  proved require are_within(productions, placeholder_count)
+fn finish_all(found: [Finish?]) -> List<Finish> {
+  claim if succeeds {
+    result.size == found.size and every at, finish in result { found[at] == finish }
+  }
 
-  claim if succeeds { result.size == placeholder_count }
+  claim if fails Unfinishable(stuck) { stuck.lists(found) }
 
   var finishes = List<Finish>(), placeholders = List<Size>()
-  for placeholder, found in sizes.smallest_finishes(placeholder_count, productions) {
+  for placeholder, each in found {
     invariant finishes.size + placeholders.size == placeholder
+    invariant if placeholders.size == 0 {
+      every at, finish in finishes { found[at] == finish }
+    }
 
-    if found is some(finish) { finishes.push(finish) } else { placeholders.push(placeholder) }
+    invariant every done: Size {
+      placeholders.has(done) == (done < placeholder and found[done] is none)
+    }
+
+    if each is some(finish) { finishes.push(finish) } else { placeholders.push(placeholder) }
   }
 
   if not placeholders.is_empty() { fail Unfinishable { placeholders } }

@@ -31,10 +31,7 @@ pub fn smallest_finishes(placeholder_count: Size, productions: [Production]) -> 
 
   claim terminates
   claim never panics
-  claim if succeeds { result.size == placeholder_count }
-  claim if succeeds {
-    are_reached(productions, result) and are_least(productions, result)
-  }
+  claim if succeeds { are_smallest(productions, result, placeholder_count) }
 
   users = users_of(placeholder_count, productions)
   var finishes = List<Finish?>.filled(placeholder_count, none)
@@ -171,6 +168,12 @@ pub spec fn is_within(production: Production, count: Int) -> Bool {
 
 pub spec fn are_within(productions: [Production], count: Int) -> Bool {
   every production in productions { is_within(production, count) }
+}
+
+pub spec fn are_smallest(productions: [Production], finishes: [Finish?], count: Int) -> Bool {
+  opaque
+
+  finishes.size == count and are_reached(productions, finishes) and are_least(productions, finishes)
 }
 
 // Whether each finish is given by a production whose holes finish at a lower depth.

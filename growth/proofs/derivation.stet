@@ -36,6 +36,8 @@ proof fn free_step_lessens_work(plan: Plan, index: Size) {
     prove every hole in production.holes { work(plan, hole) <= most } by {
       power_grows_with_exponent(base_of(plan), level_of(plan.levels, hole), level - 1)
     }
+
+    prove production.holes.sum(hole => work(plan, hole)) <= production.holes.size * most
   }
 }
 

@@ -1,4 +1,4 @@
-// Why what's proved of productions and templates is true of the rules that an author wrote.
+// Why a derivation's steps can be assembled, and why the history is true of the author's rules.
 
 part of graphgrammar
 
