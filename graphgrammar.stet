@@ -73,22 +73,33 @@ pub fn Grammar.new(
 ) -> Grammar fails BadRule | NeverFinishes {
   spec written = meaning.rules_of(start, node_rules, edge_rules)
   claim if succeeds { result.written == written }
+  claim if succeeds {
+    every each: Placeholder { not meaning.never_finishes(written, each) }
+  }
+
+  claim if fails NeverFinishes(report) { meaning.is_true_report(written, report.placeholders) }
 
   templates = template.of_all(start, node_rules, edge_rules)
   check_rule_names(templates)
   check_inherited_labels(templates)
 
   (numbers, productions) = numbering.number(templates, proof_only(written))
+  spec numbered = productions
   plan = Plan.new(numbers.size + 1, productions) catch e {
     match e {
       TooLarge(large) => fail BadRule {
         rule: templates[large.production].rule,
         mistake: :too_large,
       }
-      Unfinishable(stuck) => fail never_finishes(stuck.placeholders, numbers.keys())
+      Unfinishable(stuck) => {
+        report = never_finishes(stuck.placeholders, numbers.keys())
+        proof report_is_true(written, numbers, numbered, stuck, report.placeholders)
+        fail report
+      }
     }
   }
 
+  proof all_can_finish(written, numbers, plan)
   Grammar { written: proof_only(written), templates, numbers, plan }
 }
 
@@ -169,6 +180,8 @@ fn check_inherited_labels(templates: [Template]) {
 
 // The starting graph's own number is left out, since it isn't a placeholder to the user.
 fn never_finishes(stuck: [Size], placeholders: [Placeholder]) -> NeverFinishes {
+  claim are_named(stuck, placeholders, result.placeholders)
+
   named = stuck.filter(number => number < placeholders.size)
   NeverFinishes { placeholders: named.map(number => placeholders[number]) }
 }

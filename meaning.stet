@@ -113,6 +113,16 @@ pub spec fn node_count(rules: [Rule], way: Way) -> Int {
   finished_nodes_in(rule.fragment) + way.inner.sum(inner => node_count(rules, inner))
 }
 
+pub spec fn never_finishes(rules: [Rule], placeholder: Placeholder) -> Bool {
+  mentions(rules, placeholder) and not can_finish(rules, placeholder)
+}
+
+// Whether some placeholders can never finish, and these are just those.
+pub spec fn is_true_report(rules: [Rule], reported: [Placeholder]) -> Bool {
+  reported.size > 0
+    and every each: Placeholder { reported.has(each) == never_finishes(rules, each) }
+}
+
 pub spec fn have_distinct_names(rules: [Rule]) -> Bool {
   every at, rule in rules {
     every earlier in 0..at { rules[earlier].name != rule.name }

@@ -167,3 +167,75 @@ proof fn start_is_one_rule(
 
   numbering.numbers_are_distinct(numbers)
 }
+
+proof fn all_can_finish(rules: [Rule], numbers: Numbers, plan: Plan) {
+  require is_solved(rules, numbers, plan.productions, plan.finishes)
+
+  claim every each: Placeholder { not meaning.never_finishes(rules, each) } by {
+    stuck_if_unsettled(rules, numbers, plan.productions, plan.finishes, each)
+  }
+}
+
+proof fn stuck_if_unsettled(
+  rules: [Rule],
+  numbers: Numbers,
+  productions: [Production],
+  finishes: [Finish?],
+  placeholder: Placeholder,
+) {
+  require is_solved(rules, numbers, productions, finishes)
+
+  claim meaning.never_finishes(rules, placeholder)
+    == (numbers.get(placeholder) is some(number)
+      and number < numbers.size
+      and finishes[number] is none)
+
+  numbering.numbers_are_distinct(numbers)
+  prove meaning.mentions(rules, placeholder) == numbers.has(placeholder)
+  finish_is_true(rules, numbers, productions, finishes, placeholder)
+}
+
+// Whether `named` has just the placeholders that are at the stuck positions.
+spec fn are_named(stuck: [Size], placeholders: [Placeholder], named: [Placeholder]) -> Bool {
+  (every number in stuck {
+    if number < placeholders.size { named.has(placeholders[number]) }
+  })
+    and every each in named {
+      any number in stuck { placeholders.get(number) == each }
+    }
+}
+
+proof fn report_is_true(
+  rules: [Rule],
+  numbers: Numbers,
+  productions: [Production],
+  stuck: Unfinishable,
+  reported: [Placeholder],
+) {
+  require numbering.is_of(rules, numbers, productions)
+  require rules.size > 0 and every at, rule in rules { (rule.replaces is none) == (at == 0) }
+  require any finishes: List<Finish?> {
+    sizes.are_smallest(productions, finishes, numbers.size + 1) and stuck.lists(finishes)
+  }
+
+  require are_named(stuck.placeholders, numbers.keys(), reported)
+
+  claim meaning.is_true_report(rules, reported)
+
+  numbering.numbers_are_distinct(numbers)
+  prove every finishes: List<Finish?> {
+    if sizes.are_smallest(productions, finishes, numbers.size + 1) and stuck.lists(finishes) {
+      meaning.is_true_report(rules, reported)
+    }
+  } by {
+    prove every each: Placeholder { reported.has(each) == meaning.never_finishes(rules, each) } by {
+      stuck_if_unsettled(rules, numbers, productions, finishes, each)
+    }
+
+    // If the start is stuck, so is one of its placeholders, and so the report isn't empty.
+    start_is_one_rule(rules, numbers, productions, finishes)
+    prove every hole in productions[0].holes { hole < numbers.size }
+    prove any number in stuck.placeholders { number < numbers.size }
+    prove reported.size > 0
+  }
+}
