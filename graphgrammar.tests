@@ -42,6 +42,13 @@ test "each placeholder that can never finish is reported, even if the start does
   expect false
 }
 
+test "a mistake in a rule is reported before a placeholder that can never finish" {
+  start: List<Part> = [:placeholder_node("a", "Maze")]
+  town = rule("town", "Town", [])
+  expect Grammar.new(start, [town, town]) fails BadRule { .. }
+  expect Grammar.new(start, [town]) fails NeverFinishes { placeholders: [:node("Maze")] }
+}
+
 test "two rules can't share a name" {
   edge_rules = [EdgeRule { name: "a", replaces: "Way", fragment: [] }]
   expect Grammar.new([], [rule("a", "Town", [])], edge_rules) fails BadRule {
@@ -107,6 +114,20 @@ test "the caller can set the number of idle steps" {
   expect grown.history.count(step => step.rule == "again") == count
 }
 
+test "the number of idle steps is the budget unless the caller sets it" {
+  budget = each(2, 3, 40)
+
+  // With every rule on offer, 1 takes "again". With no room for a floor, 0 does.
+  grown = tower().grow(budget, () => if budget > 2 { 1 } else { 0 })
+  expect grown.history.count(step => step.rule == "again") == budget
+}
+
+test "a finished node is never replaced, even if a placeholder has its label" {
+  start: List<Part> = [:node("a", "Town"), :placeholder_node("b", "Town")]
+  grown = Grammar.new(start, [rule("town", "Town", [:node("a", "Inn")])]).grow(9, () => 0)
+  expect grown.nodes.map(node => node.label) == ["Town", "Inn"]
+}
+
 data OutOfNumbers {}
 
 test "a budget that's too small is refused before any number is drawn" {
@@ -118,6 +139,9 @@ test "a budget that's too small is refused before any number is drawn" {
 
   expect tower().grow(2, () => fail OutOfNumbers {}) fails OutOfNumbers {}
 }
+
+expect "{BudgetTooSmall { budget: 1, needed: 2 }}"
+  == "the budget is 1, and the smallest graph's size is 2"
 
 test "the extreme budgets and numbers work" {
   expect Grammar.new([]).grow(0, () => 0).nodes.is_empty()

@@ -66,6 +66,3 @@ test "heirs have to be in the fragment, and are only given once" {
   both_ways: List<Inheritance> = [:incoming("key", []), :outgoing("key", ["door"])]
   expect mistake_in(NodeRule { ..gate(), by_label: both_ways }) is none
 }
-
-expect "{BadRule { rule: "gate", mistake: :unknown_node("x") }}"
-  == `rule "gate" has no node named "x"`

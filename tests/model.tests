@@ -1,5 +1,5 @@
 // Grows random grammars, and repeats each history by rewriting a graph in the plainest way.
-import graphgrammar { EdgeRule, Grammar, Graph, Inheritance, NodeRule, Origin, Part }
+import graphgrammar { EdgeRule, Grammar, Graph, Inheritance, NeverFinishes, NodeRule, Origin, Part }
 import random { Rng }
 
 // A node and an edge placeholder share the label P, and a finished edge and a placeholder share x.
@@ -180,8 +180,13 @@ fn check_growth(seed: Int, spare: Size) -> Graph {
 
   expect dots.size == sketch.dots.size and Set.of(dots) == Set.of(sketch.dots)
   expect lines.size == sketch.lines.size and Set.of(lines) == Set.of(sketch.lines)
+  expect grown.nodes.map(node => rank(node.origin)).is_sorted()
+  expect grown.edges.map(edge => rank(edge.origin)).is_sorted()
   grown
 }
+
+// Things are listed in the order that they were made, with the starting graph's first.
+fn rank(origin: Origin) -> (Int, Int) { (origin.step else -1, origin.part) }
 
 type Spare = Int where 0 <= it <= 40
 
@@ -192,6 +197,29 @@ test "repeating the history by hand gives the same finished graph" (seed: Int, s
 test "the random grammars grow graphs that are worth comparing" {
   graphs = List.filled_by(200, seed => check_growth(seed, 30))
   expect graphs.count(grown => grown.history.size >= 10 and grown.edges.size >= 10) >= 100
+}
+
+// Drops some rules from a random grammar, and returns whether it's still accepted.
+fn check_thinned(seed: Int) -> Bool {
+  var rng = random.new(seed), rules = random_rules(edit rng)
+  rules.nodes.retain(_ => rng.chance(0.7))
+  rules.edges.retain(_ => rng.chance(0.7))
+  grammar = Grammar.new(rules.start, rules.nodes, rules.edges) catch NeverFinishes(report) {
+    expect Set.of(report.placeholders).size == report.placeholders.size
+    return false
+  }
+
+  grown = grammar.grow(grammar.smallest_size(), () => rng.next(), max_idle_steps: 0)
+  sketch = replayed(rules, grown)
+  expect sketch.dots.size == grammar.smallest_size()
+  expect not sketch.dots.any(dot => dot.is_open) and not sketch.lines.any(line => line.is_open)
+  true
+}
+
+test "a grammar without easy endings is refused, or else finishes with no room to spare" {
+  expect 100
+    <= List.filled_by(500, seed => check_thinned(seed)).count(is_accepted => is_accepted)
+    <= 400
 }
 
 // Writes a binary tree as the rules that made it, from left to right.
