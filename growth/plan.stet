@@ -167,6 +167,8 @@ fn candidates_of(placeholder_count: Size, productions: [Production]) -> List<Lis
 // Ranks the placeholders so that a production with no extra nodes only leads to lower ones, unless
 // it's part of a loop of such productions. Within a loop, the one nearer to finishing is lower.
 fn levels_of(productions: [Production], smallest: [Size], finishes: [Finish]) -> List<Size> {
+  claim result.size == finishes.size
+
   var successors = List.filled(finishes.size, List<Int>())
   for production in productions {
     if extra_nodes(production, smallest) > 0 { continue }
