@@ -119,7 +119,6 @@ pub fn Grammar.smallest_size_of(self, placeholder: Placeholder) -> Size? {
   claim (result is not none) == meaning.mentions(@written, placeholder)
   claim if result is some(size) { meaning.is_smallest(@written, placeholder, size) }
 
-  proof numbering.numbers_are_distinct(@numbers)
   proof finish_is_true(@written, @numbers, @plan.productions, @plan.finishes, placeholder)
   @plan.smallest[try @numbers.get(placeholder)]
 }

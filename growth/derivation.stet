@@ -138,7 +138,6 @@ pub proof fn any_that_fits_can_be_chosen(plan: Plan, room: Room, index: Size) {
   claim 0 <= ticket < 1 << 64
     and if choose(plan, placeholder, room, u64(ticket)) returns chosen { chosen == index }
 
-  shares_grow(plan, placeholder, room, 0, index)
   number = u64(ticket)
   if choose(plan, placeholder, room, number) returns chosen {
     first_ticket_draws(plan, placeholder, room, index, number, chosen)

@@ -16,7 +16,6 @@ pub fn number(
 
   numbers = number_placeholders(templates)
   productions = templates.map(each => production_of(each, numbers))
-  proof numbers_are_distinct(numbers)
   (numbers, productions)
 }
 

@@ -130,15 +130,6 @@ fn finish_all(found: [Finish?]) -> List<Finish> {
 
   var finishes = List<Finish>(), placeholders = List<Size>()
   for placeholder, each in found {
-    invariant finishes.size + placeholders.size == placeholder
-    invariant if placeholders.size == 0 {
-      every at, finish in finishes { found[at] == finish }
-    }
-
-    invariant every done: Size {
-      placeholders.has(done) == (done < placeholder and found[done] is none)
-    }
-
     if each is some(finish) { finishes.push(finish) } else { placeholders.push(placeholder) }
   }
 

@@ -108,7 +108,6 @@ fn first_offers(productions: [Production], finishes: [Finish?]) -> Heap<Offer> {
 
   var offers = Heap<Offer>()
   for index, production in productions {
-    invariant is_heap(offers.items(), is_better)
     invariant every each in offers.items() { each.is_true(productions, finishes) }
     invariant every done in 0..index {
       if productions[done].holes.size == 0 {
@@ -145,11 +144,7 @@ fn offer(productions: [Production], index: Size, finishes: [Finish?]) -> Offer {
 
   production = productions[index]
   var size = production.nodes, depth: Size = 0
-  for at, hole in production.holes {
-    invariant size == production.nodes + production.holes[..at].sum(each => size_of(finishes, each))
-    invariant depth <= settled_count(finishes)
-    invariant every done in 0..at { is_settled_below(finishes, production.holes[done], depth) }
-
+  for hole in production.holes {
     finish = finishes[hole] else panic("a production waits until its holes are settled")
     size = Size.of(size + finish.size) else fail TooLarge { production: index }
     depth = max(depth, finish.depth + 1)

@@ -130,7 +130,6 @@ fn frames_without_ends(
     }
 
     fillers = List<Size?>.filled(templates[step.production].holes.size, none)
-    prove every hole in 0..fillers.size { times_filled(steps[..at + 1], at, hole) == 0 }
     frames.push(Frame { nodes: nodes_of[at], fillers, ends: none })
     if step.fills is some(slot) { frames[slot.step].fillers[slot.hole] = at }
   }

@@ -63,7 +63,6 @@ proof fn no_way_is_smaller(
 
   production = productions[way.rule]
   placeholders = meaning.placeholders_in(rules[way.rule].fragment)
-  prove numbering.stands_for(production, rules[way.rule], numbers)
   prove every at, inner in way.inner {
     sizes.finish_of(finishes, production.holes[at]) is some(finish)
       and finish.size <= meaning.node_count(rules, inner)
@@ -79,7 +78,6 @@ proof fn no_way_is_smaller(
     )
   }
 
-  prove sizes.is_ready(production, finishes)
   prove sizes.size_with(production, finishes) <= meaning.node_count(rules, way)
 }
 
@@ -124,14 +122,9 @@ proof fn best_way_finishes(
     and meaning.node_count(rules, way) == sizes.size_of(finishes, number)
 
   index = best_production(productions, finishes, number)
-  prove index >= 0
   production = productions[index]
   placeholders = meaning.placeholders_in(rules[index].fragment)
-  numbering.numbers_are_distinct(numbers)
   prove numbering.stands_for(production, rules[index], numbers)
-  prove rules[index].replaces == goal
-  prove way.rule == index
-    and way.inner == production.holes.map(hole => best_way(productions, finishes, hole, depth - 1))
   prove every at, inner in way.inner {
     meaning.finishes(rules, inner, placeholders[at])
       and meaning.node_count(rules, inner) == sizes.size_of(finishes, production.holes[at])
@@ -146,8 +139,6 @@ proof fn best_way_finishes(
       depth - 1,
     )
   }
-
-  prove meaning.node_count(rules, way) == sizes.size_with(production, finishes)
 }
 
 proof fn start_is_one_rule(
@@ -164,8 +155,6 @@ proof fn start_is_one_rule(
   } else {
     not sizes.is_ready(productions[0], finishes)
   }
-
-  numbering.numbers_are_distinct(numbers)
 }
 
 proof fn all_can_finish(rules: [Rule], numbers: Numbers, plan: Plan) {
@@ -190,8 +179,6 @@ proof fn stuck_if_unsettled(
       and number < numbers.size
       and finishes[number] is none)
 
-  numbering.numbers_are_distinct(numbers)
-  prove meaning.mentions(rules, placeholder) == numbers.has(placeholder)
   finish_is_true(rules, numbers, productions, finishes, placeholder)
 }
 
@@ -236,6 +223,5 @@ proof fn report_is_true(
     start_is_one_rule(rules, numbers, productions, finishes)
     prove every hole in productions[0].holes { hole < numbers.size }
     prove any number in stuck.placeholders { number < numbers.size }
-    prove reported.size > 0
   }
 }

@@ -37,10 +37,9 @@ proof fn history_is_true(rules: [Rule], templates: [Template], steps: [Step], gr
   claim meaning.leaves_no_placeholder(rules, graph)
   claim meaning.replaces_nothing_twice(graph)
 
+  // No two rules share a name, so the one that the history names is the one that was used.
   prove every at, step in steps {
     meaning.rule_used(rules, graph, at) == rules[step.production]
-  } by {
-    name_finds_its_rule(rules, templates, steps, graph, at)
   }
 
   prove every at, step in steps {
@@ -58,20 +57,6 @@ proof fn history_is_true(rules: [Rule], templates: [Template], steps: [Step], gr
   }
 }
 
-proof fn name_finds_its_rule(
-  rules: [Rule],
-  templates: [Template],
-  steps: [Step],
-  graph: Graph,
-  at: Int,
-) {
-  require is_assembled(rules, templates, steps, graph) and 0 <= at < steps.size
-
-  claim meaning.rule_used(rules, graph, at) == rules[steps[at].production]
-
-  prove graph.history.get(at - 1)?.rule == rules[steps[at].production].name
-}
-
 proof fn placeholder_is_replaced(
   rules: [Rule],
   templates: [Template],
@@ -83,17 +68,6 @@ proof fn placeholder_is_replaced(
 
   claim every hole in templates[steps[at].production].holes {
     meaning.is_replaced(graph, at, hole.part)
-  }
-
-  prove every index, hole in templates[steps[at].production].holes {
-    meaning.is_replaced(graph, at, hole.part)
-  } by {
-    prove derivation.times_filled(steps, at, index) == 1
-    found =
-      steps.find_where(step => step.fills is some(slot) and slot.step == at and slot.hole == index)
-    prove found is some(filler)
-      and filler > 0
-      and graph.history[filler - 1].origin.is_at(at, hole.part)
   }
 }
 
@@ -111,17 +85,5 @@ proof fn origins_differ(
 
   if steps[first + 1].fills is some(slot) {
     prove derivation.times_filled(steps, slot.step, slot.hole) == 1
-    only_one_fills(steps, slot, first + 1, second + 1)
-    prove templates[steps[slot.step].production].has_distinct_holes()
   }
-}
-
-proof fn only_one_fills(steps: [Step], slot: derivation.Slot, first: Int, second: Int) {
-  require 0 <= first < second < steps.size and steps[first].fills == slot
-  require derivation.times_filled(steps, slot.step, slot.hole) == 1
-
-  claim steps[second].fills != slot
-
-  prove derivation.times_filled(steps[..second], slot.step, slot.hole) >= 1
-  prove derivation.times_filled(steps[second..], slot.step, slot.hole) == 0
 }

@@ -183,7 +183,5 @@ proof fn first_ticket_draws(
   claim drawn == index
 
   shares_grow(plan, placeholder, room, index, plan.productions.size)
-  prove i128(number) % shares_before(plan, placeholder, room, plan.productions.size) == i128(number)
   shares_grow(plan, placeholder, room, min(index, drawn), max(index, drawn))
-  unfold is_drawn(plan, placeholder, room, number, drawn)
 }

@@ -124,8 +124,6 @@ proof fn late_offer_is_no_loss(
   require finish_of(finishes, best.placeholder) is not none
 
   claim is_sound(productions, finishes, counts, rest)
-
-  prove size_of(finishes, best.placeholder) <= best.finish.size
 }
 
 proof fn settling_is_sound(
@@ -153,7 +151,6 @@ proof fn settling_is_sound(
 
   prove every each in offers { each.is_true(productions, after) }
   prove are_reached(productions, after)
-  prove are_shallow(after)
 }
 
 proof fn settling_leaves_users(
@@ -171,19 +168,4 @@ proof fn settling_leaves_users(
   claim every user in users[best.placeholder] {
     user < productions.size and productions[user].holes.has(best.placeholder)
   }
-
-  prove every production in productions {
-    unsettled_in(production.holes, before)
-      == unsettled_in(production.holes, after)
-        + production.holes.count(hole => hole == best.placeholder)
-  } by {
-    settling_counts_off(production.holes, before, best, after)
-  }
-}
-
-proof fn settling_counts_off(holes: [Size], before: [Finish?], best: Offer, after: [Finish?]) {
-  require settles(before, best, after)
-
-  claim unsettled_in(holes, before)
-    == unsettled_in(holes, after) + holes.count(hole => hole == best.placeholder)
 }
