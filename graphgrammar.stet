@@ -6,32 +6,14 @@ pub module
 part proofs/finishing, proofs/history
 
 import ./growth/assembly
-import ./growth/derivation { Room }
+import ./growth/derivation { Room, Step }
 import ./growth/numbering { Numbers }
 import ./growth/plan { Plan, Unfinishable }
 import ./growth/sizes { Finish, Production, TooLarge }
-import ./growth/template
+import ./growth/template { Template }
 import ./growth/wiring
-import ./meaning
+import ./meaning { Rule }
 import ./rules
-
-pub type Slot = derivation.Slot
-
-pub type Step = derivation.Step
-
-pub type Heirs = template.Heirs
-
-pub type Hole = template.Hole
-
-pub type Member = template.Member
-
-pub type FinishedEdge = template.FinishedEdge
-
-pub type FinishedNode = template.FinishedNode
-
-pub type Template = template.Template
-
-pub type Rule = meaning.Rule
 
 pub type Part = rules.Part
 pub type NodeRule = rules.NodeRule
@@ -55,7 +37,7 @@ pub type Replacement = assembly.Replacement
 // The templates and the plan's productions are in the same order, with the starting graph first.
 // That's treated as the only rule for one more placeholder, which has the last number.
 pub type Grammar {
-  pub readonly written: ProofOnly<List<Rule>>,
+  written: ProofOnly<List<Rule>>,
   templates: List<Template>,
   numbers: Numbers,
   plan: Plan,

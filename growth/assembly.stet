@@ -61,7 +61,7 @@ pub fn assemble(templates: [Template], steps: [Step]) -> Graph {
 
   claim never panics
   claim result.nodes.size == steps.sum(step => templates.get(step.production)?.nodes.size else 0)
-  claim every node in result.nodes { node.is_made_by(templates, steps) }
+  claim every node in result.nodes { is_made_by(node, templates, steps) }
   claim result.history.size == steps.size - 1 and records(result.history, templates, steps)
 
   (nodes, nodes_of) = place_nodes(templates, steps)
@@ -75,7 +75,7 @@ fn place_nodes(templates: [Template], steps: [Step]) -> (List<Node>, List<List<S
 
   claim never panics
   claim result.0.size == steps.sum(step => templates.get(step.production)?.nodes.size else 0)
-  claim every node in result.0 { node.is_made_by(templates, steps) }
+  claim every node in result.0 { is_made_by(node, templates, steps) }
   claim wiring.has_nodes_for(templates, steps, result.1)
   claim every made in result.1 { wiring.are_below(made, result.0.size) }
 
@@ -163,10 +163,12 @@ pub spec fn Origin.is_before(self, end: Int) -> Bool {
   if @step is some(step) { step < end }
 }
 
-pub spec fn Node.is_made_by(self, templates: [Template], steps: [Step]) -> Bool {
-  steps.get(@origin.maker()) is some(step)
+pub spec fn is_made_by(node: Node, templates: [Template], steps: [Step]) -> Bool {
+  steps.get(node.origin.maker()) is some(step)
     and templates.get(step.production) is some(used)
-    and any node in used.nodes { node.part == @origin.part and node.label == @label }
+    and any written in used.nodes {
+      written.part == node.origin.part and written.label == node.label
+    }
 }
 
 // Whether each entry has the rule of its step, and the hole that the step fills.

@@ -1,7 +1,6 @@
 // Checks a rule's fragment, and turns its names into numbers.
 import ../meaning {
-  Rule, finished_nodes_in, placeholder_edges_in, placeholder_nodes_in, placeholder_of,
-  placeholders_in,
+  Rule, finished_nodes_in, placeholder_edges_in, placeholder_nodes_in, placeholders_in,
 }
 import ../rules { BadRule, EdgeRule, Mistake, NodeRule, Part, Placeholder }
 import ./sizes { Weight }

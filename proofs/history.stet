@@ -26,7 +26,7 @@ spec fn is_assembled(rules: [Rule], templates: [Template], steps: [Step], graph:
     and wiring.fit(templates, steps)
     and graph.history.size == steps.size - 1
     and assembly.records(graph.history, templates, steps)
-    and every node in graph.nodes { node.is_made_by(templates, steps) }
+    and every node in graph.nodes { assembly.is_made_by(node, templates, steps) }
 }
 
 proof fn history_is_true(rules: [Rule], templates: [Template], steps: [Step], graph: Graph) {
