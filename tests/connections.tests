@@ -54,3 +54,28 @@ test "heirs share what a placeholder edge grows into, whichever is chosen first"
   grammar = Grammar.new(start, [pair([], ["a", "b"])], [depot])
   expect edges_of(grammar, 5, each(0, 1)) == "A rail Depot, B rail Depot, Depot van T"
 }
+
+test "each of many heirs gets one copy, and so does each of theirs" {
+  count = each(3, 7)
+  names = List.filled_by(count, n => "n{n}")
+  leaves = NodeRule {
+    ..pair(names, names),
+    replaces: "Twig",
+    fragment: names.map(name => Part.node(name, "Leaf")),
+  }
+
+  twigs = NodeRule {
+    ..pair(names, names),
+    name: "twigs",
+    fragment: names.map(name => Part.placeholder_node(name, "Twig")),
+  }
+
+  start = around_pair([:edge("s", "in", "p"), :edge("p", "out", "t")])
+  grown = Grammar.new(start, [twigs, leaves]).grow(99, () => 0)
+
+  // S and T are the first two nodes.
+  incoming = List.filled_by(count * count, n => "0 in {2 + n}")
+  outgoing = List.filled_by(count * count, n => "{2 + n} out 1")
+  edges = grown.edges.map(edge => "{edge.from} {edge.label} {edge.to}")
+  expect edges.sorted() == (incoming + outgoing).sorted()
+}

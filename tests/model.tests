@@ -12,7 +12,7 @@ data Rules { start: List<Part>, nodes: List<NodeRule> = [], edges: List<EdgeRule
 fn pick(edit rng: Rng, texts: [Text]) -> Text { texts[rng.below(texts.size)] }
 
 fn some_of(edit rng: Rng, names: [Text]) -> List<Text> {
-  rng.sample(names, rng.choice([0, 1, 1, 1, 1, 2, 2]) else panic("the list isn't empty"))
+  rng.sample(names, rng.choice([0, 1, 1, 1, 1, 2, 2, 3]) else panic("the list isn't empty"))
 }
 
 fn random_names(edit rng: Rng) -> List<Text> { List.filled_by(rng.below(4), n => "n{n}") }

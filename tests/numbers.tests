@@ -98,9 +98,18 @@ test "any weights share the numbers in the order of their rules" (
   }
 }
 
-test "every bit of the first number counts in picking an open placeholder" {
+// Which of `count` open placeholders a number picks.
+fn picked(count: Size, number: u64) -> Size {
   gone = NodeRule { name: "gone", replaces: "P", fragment: [], incoming: [], outgoing: [] }
-  grammar = Grammar.new(List.filled_by(3, n => Part.placeholder_node("p{n}", "P")), [gone])
+  grammar = Grammar.new(List.filled_by(count, n => Part.placeholder_node("p{n}", "P")), [gone])
+  grown_from(grammar, [number]).history[0].origin.part
+}
+
+test "every bit of the first number counts in picking an open placeholder" {
   bit = each(0..64)
-  expect grown_from(grammar, [u64(1) << bit]).history[0].origin.part == 1 + bit % 2
+  expect picked(3, u64(1) << bit) == 1 + bit % 2
+}
+
+test "any of many open placeholders can be picked" {
+  for number in 0..600 { expect picked(300, u64(number)) == number % 300 }
 }
