@@ -2,6 +2,7 @@
 
 ## Open questions
 - **Should a placeholder that can never finish stop all growth?** SPEC.md only says that it's reported. Here the grammar is refused, even if the start never leads to that placeholder, since a warning would be missed.
+- **Should a grammar with a mistake in a rule also report its placeholders that can never finish?** Here only the mistake is reported, and they're listed once it's mended.
 - **What happens to a placeholder edge when a node at its end is replaced?** SPEC.md doesn't say. Here the edge is replaced first, and the node's fragment inherits the finished edges that it grew into. If two heirs each got a copy of the placeholder, a node would have no smallest size of its own.
 - **What ends growth that adds no nodes,** such as a link that splits into two links? The node budget can't. Here such steps have an allowance of their own, which is the budget's number unless the caller gives another.
 
@@ -15,7 +16,7 @@
 7. The history is true: making its replacements by hand gives the same graph.
 
 ## Other rules
-- Each replacement draws two numbers, even if there's no choice. One picks among the open placeholders, so that none is favored for the spare room, and the other picks its rule. Each is taken modulo the number of choices or the total weight.
+- Each replacement draws two numbers, even if there's no choice. One picks among the open placeholders, so that none is favored for the spare room, and the other picks its rule. Each is taken modulo the number of choices or the total weight, and the rules that fit take their shares in the order that they were given.
 - The budget counts finished nodes only. A fragment may be empty, which removes the placeholder.
 - Loops and parallel edges are allowed, and equal edges aren't merged. A loop on a placeholder goes from each outgoing heir to each incoming one.
 - Nodes and edges are listed in the order of the replacements that made them, with the starting graph's first.

@@ -90,15 +90,28 @@ An `origin` has the `step` of the history that made something (none for the star
 Some rules add no nodes and could be used forever, such as one that splits a link into two links. Such *idle steps* are limited separately, to the same number as the budget, unless you pass `max_idle_steps` to `grow`. Edges have no budget. A graph of a million nodes and edges takes about a second and 600 MB.
 
 ## What's proved, and what's tested
-**Proved,** for any grammar that's accepted and any list of random numbers:
-- A graph never has more nodes than its budget, and every edge joins two of its nodes.
-- `grow` always ends, and refuses a budget exactly when it's below `smallest_size()`.
-- Choosing rules never gets stuck, and gives every placeholder a replacement. That the graph is then built from those choices correctly, and without a panic, is only tested.
+The claims on `Grammar` are about the rules as you wrote them, and meaning.stet defines their terms.
 
-**Checked each time a grammar is built,** with a panic if it fails: no rule needs fewer nodes than the smallest size of what it replaces, and every placeholder has a rule that leads toward that size. From that it's proved that no way to finish is smaller. Counting each rule's placeholders for this is only tested.
+**Proved of `Grammar.new`,** for any rules:
+- A grammar is only accepted if every placeholder in it can finish. `NeverFinishes` lists all the placeholders that can't, and no others, and is never empty.
+- `smallest_size()` and `smallest_size_of` are exact: some way to finish has that many nodes, and none has fewer.
+
+**Proved of `grow`,** for any grammar that's accepted, any budget and any list of random numbers:
+- It always ends and never panics, as long as the same is true of your `draw` and memory doesn't run out. It refuses a budget exactly when that's below `smallest_size()`.
+- A graph never has more nodes than its budget, and every edge joins two of its nodes.
+- No placeholder is left. The history replaces each one in the starting graph, and in every fragment that it uses, exactly once, after it was made, and by a rule for that placeholder. It replaces nothing else.
+- Each node of the graph was written as a finished node, with that label, where its `origin` says.
+- Every origin in a graph is the starting graph or a step of its history. For any such origin, `lineage` returns just the chain of replacements that led to it.
+
+**Proved of each choice of a rule:**
+- It's offered all the nodes and idle steps that the earlier choices left, and takes no more than that.
+- The rules that fit share the numbers exactly by their weights, modulo the total weight, so each has a number that chooses it (with up to 2^32 rules). That the number is the one you supplied, and that the limit on idle steps is the one you gave, is only tested.
+
+**Checked each time a grammar is built,** with a panic if it fails: every placeholder has a rule that leads toward its smallest size and isn't counted as idle. The proof that growth never gets stuck rests on this check.
 
 **Only tested:**
-- The labels, the edges that each heir gets and the history, by repeating the histories of random grammars on a plain model.
-- Which placeholders can never finish, against a plain search.
-- That every rule that fits can be chosen, in proportion to its weight, and that idle steps keep to their limit.
-- The reports of mistakes in rules, and graphs of a million nodes.
+- The edges, with their labels and the heirs that get them, and that each written node appears just once. The histories of random grammars are repeated on a plain model.
+- The order of nodes and edges, and which open placeholder a number picks.
+- That a rule is only counted as idle if it could be repeated forever.
+- That `Grammar.new` ends without a panic, and gives `BadRule` for just the rules that have a mistake.
+- The wording of failures, and graphs of a million nodes.
