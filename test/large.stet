@@ -1,11 +1,15 @@
 // Grows large graphs in the shapes that would show deep recursion or quadratic time.
 import graphgrammar { EdgeRule, Grammar, Graph, NodeRule, Part }
 import random
+import tasks
 
 const budget = 1_000_000
 const nearly_always = 4_000_000_000
 
-data WrongSize { shape: Text, nodes: Size, edges: Size }
+// Each shape takes about a second and 600 MB.
+const limits = tasks.Limits { cpu: :total(15s), memory: 2 << 30 }
+
+data WrongSize { nodes: Size, edges: Size }
 
 fn node_rule(name: Str, replaces: Str, fragment: [Part], weight: u32 = 1) -> NodeRule {
   NodeRule { name, replaces, fragment, incoming: ["a"], outgoing: ["a"], weight }
@@ -71,24 +75,76 @@ fn many_rules(count: Size) -> Grammar {
   )
 }
 
-fn check(
-  shape: Str,
-  make: fn() -> Grammar fails graphgrammar.BadRule | graphgrammar.NeverFinishes,
-  nodes: Size,
-  edges: Size,
-) {
-  began = Clock.monotonic()
-  var rng = random.new(1)
-  grown = make().grow(budget, () => rng.next())
-  Console.print("{shape}: {grown.history.size} replacements in {Clock.monotonic() - began}")
-  if grown.nodes.size != nodes or grown.edges.size != edges {
-    fail WrongSize { shape, nodes: grown.nodes.size, edges: grown.edges.size }
-  }
+// A key opens all the later rooms, but no key is ever placed, so each edge loses its source.
+fn missing_keys() -> Grammar {
+  more: List<Part> = [
+    :node("room", "Room"),
+    :placeholder_node("key", "Key"),
+    :placeholder_node("a", "Rest"),
+    :edge("key", "opens", "a"),
+  ]
+
+  Grammar.new(
+    [:placeholder_node("a", "Rest")],
+    [
+      NodeRule { ..node_rule("more", "Rest", more, nearly_always), incoming: ["room", "a"] },
+      NodeRule { name: "end", replaces: "Rest", fragment: [], incoming: [], outgoing: [] },
+      NodeRule { name: "no key", replaces: "Key", fragment: [], incoming: [], outgoing: [] },
+    ],
+  )
 }
 
-fn main() {
-  check("star", star, budget, budget - 1)
-  check("path", path, budget, budget - 1)
-  check("bundle", bundle, 2, budget + 1)
-  check("many rules", () => many_rules(100_000), 100_001, 100_000)
+// Each room inherits the edges from all the earlier keys, and drops them. Only the vault keeps its.
+fn plain_rooms() -> Grammar {
+  more: List<Part> = [
+    :node("key", "Key"),
+    :placeholder_node("room", "Room"),
+    :placeholder_node("a", "Rest"),
+    :edge("key", "opens", "a"),
+  ]
+
+  Grammar.new(
+    [:node("door", "Door"), :placeholder_node("a", "Rest")],
+    [
+      NodeRule { ..node_rule("more", "Rest", more, nearly_always), incoming: ["a", "room"] },
+      node_rule("vault", "Rest", [:node("a", "Vault")]),
+      NodeRule { ..node_rule("plain", "Room", [:node("a", "Room")]), incoming: [] },
+    ],
+  )
+}
+
+// Returns whether the graph has the right size, and was grown within the limits.
+fn check(
+  shape: Str,
+  make: concurrent fn() -> Grammar fails graphgrammar.BadRule | graphgrammar.NeverFinishes,
+  nodes: Size,
+  edges: Size,
+) -> Bool {
+  began = Clock.monotonic()
+  tasks.isolated(limits, () => {
+    var rng = random.new(1)
+    grown = make().grow(budget, () => rng.next())
+    if grown.nodes.size != nodes or grown.edges.size != edges {
+      fail WrongSize { nodes: grown.nodes.size, edges: grown.edges.size }
+    }
+  }) catch e {
+    Log.line("{shape}: {e}")
+    return false
+  }
+
+  Console.print("{shape}: {Clock.monotonic() - began}")
+  true
+}
+
+fn main() -> u8 {
+  passed = [
+    check("star", star, budget, budget - 1),
+    check("path", path, budget, budget - 1),
+    check("bundle", bundle, 2, budget + 1),
+    check("many rules", () => many_rules(100_000), 100_001, 100_000),
+    check("missing keys", missing_keys, budget, 0),
+    check("plain rooms", plain_rooms, budget, budget / 2 - 1),
+  ]
+
+  if passed.has(false) { 1 } else { 0 }
 }
