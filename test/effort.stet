@@ -1,0 +1,95 @@
+// The work of growing a graph should follow its size, however the rules hand on or drop its edges.
+// This draws grammars that grow one long line, since quadratic work shows soonest there.
+import graphgrammar { Grammar, Inheritance, NodeRule, Part }
+import random { Rng }
+import tasks
+
+const budget = 100_000
+const labels: List<Text> = ["x", "y"]
+
+// Each graph takes about 0.2 s and 150 MB.
+const limits = tasks.Limits { cpu: :total(3s), memory: 1 << 30 }
+
+fn some_of(edit rng: Rng, names: [Text]) -> List<Text> {
+  rng.sample(names, rng.below(names.size + 1))
+}
+
+// Gives each kind of edge any of these heirs, in any order.
+fn random_rule(
+  edit rng: Rng,
+  name: Str,
+  replaces: Str,
+  fragment: [Part],
+  heirs: [Text],
+) -> NodeRule {
+  var by_label = List<Inheritance>()
+  for label in labels {
+    if rng.chance(0.3) { by_label.push(:incoming(label, some_of(edit rng, heirs))) }
+    if rng.chance(0.3) { by_label.push(:outgoing(label, some_of(edit rng, heirs))) }
+  }
+
+  incoming = some_of(edit rng, heirs)
+  NodeRule { name, replaces, fragment, incoming, outgoing: some_of(edit rng, heirs), by_label }
+}
+
+// Finishes a placeholder with one node, or with none.
+fn random_ending(edit rng: Rng, name: Str, replaces: Str) -> NodeRule {
+  if rng.chance(0.3) { return random_rule(edit rng, name, replaces, [], []) }
+  random_rule(edit rng, name, replaces, [:node("a", "End")], ["a"])
+}
+
+// Each step adds a node, a placeholder at the side, the rest of the line, and edges among those.
+fn random_grammar(edit rng: Rng) -> Grammar {
+  names: List<Text> = ["node", "side", "rest"]
+  var fragment: List<Part> = [
+    :node("node", "Node"),
+    :placeholder_node("side", "Side"),
+    :placeholder_node("rest", "Line"),
+  ]
+
+  for label in labels {
+    edge = Part.edge(names[rng.below(3)], label, names[rng.below(3)])
+    fragment.extend([edge, edge])
+  }
+
+  more = NodeRule {
+    ..random_rule(edit rng, "more", "Line", fragment, names),
+    weight: 4_000_000_000,
+  }
+
+  rules = [more, random_ending(edit rng, "end", "Line"), random_ending(edit rng, "side", "Side")]
+  Grammar.new([:placeholder_node("line", "Line")], rules)
+}
+
+// Some grammars join each node to all the later ones, and then quadratic work is only fair.
+fn has_few_edges(grammar: Grammar) -> Bool {
+  var rng = random.new(1)
+  grown = grammar.grow(400, () => rng.next())
+  grown.edges.size <= 10 * grown.history.size
+}
+
+fn grows_within_limits(seed: Int, grammar: Grammar) -> Bool {
+  size = tasks.isolated(limits, () => {
+    var rng = random.new(seed)
+    grammar.grow(budget, () => rng.next()).nodes.size
+  }) catch e {
+    Log.line("seed {seed}: {e}")
+    return false
+  }
+
+  size >= budget - 1
+}
+
+fn main() -> u8 {
+  var tried = 0, failed = 0
+  for seed in 0..100 {
+    var rng = random.new(seed)
+    grammar = random_grammar(edit rng)
+    if not has_few_edges(grammar) { continue }
+    tried += 1
+    if not grows_within_limits(seed, grammar) { failed += 1 }
+  }
+
+  Console.print("{failed} of {tried} grammars failed")
+  if failed == 0 and tried >= 50 { 0 } else { 1 }
+}
