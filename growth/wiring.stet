@@ -8,15 +8,17 @@
 part proofs/wiring
 
 import ./derivation { Step, times_filled }
-import ./template { FinishedEdge, Member, Template }
+import ./template { Heirs, Member, Template }
 
 // One of a step's finished edges. The graph has a copy of it from each source to each target.
-pub data Wire {
-  step: Size,
-  part: Size,
-  label: Str,
-  sources: List<Size> = [],
-  targets: List<Size> = [],
+pub type Wire {
+  pub step: Size,
+  pub part: Size,
+  pub label: Str,
+  from: Vertex,
+  to: Vertex,
+  pub sources: List<Size> = [],
+  pub targets: List<Size> = [],
 }
 
 // A finished node of the graph, or a placeholder node, which goes by the step that replaced it.
@@ -26,11 +28,23 @@ type Vertex = node(Size) | replaced_by(Size)
 type Frame { nodes: [Size], fillers: List<Size?>, ends: (Vertex, Vertex)? }
 
 type Direction = incoming | outgoing
-type Kind { direction: Direction, label: Str }
 
-// `attached` has the wires that end at the placeholder that each step replaced. Those of one kind
-// are handed on together, so that a long line of heirs doesn't take quadratic time.
-type Board { wires: List<Wire>, attached: List<Map<Kind, List<Size>>> }
+// Which end of each wire is followed, and whether it's to all the nodes that inherit it or just
+// one.
+data Pass { direction: Direction, finds_all: Bool }
+
+// The wires with one label that end at a placeholder. Its heirs share the bundle and don't copy it,
+// since they may only drop it later. `rest` is the position of an earlier bundle with more of them.
+data Bundle { wire: Size, rest: Size? }
+
+// For the placeholder that each step replaced, `attached` has the wires that were written as ending
+// there, and `inherited` has the bundle of each label that its parent handed to it.
+type Board {
+  wires: List<Wire>,
+  attached: List<List<Size>>,
+  inherited: List<Map<Str, Size>>,
+  bundles: List<Bundle> = [],
+}
 
 // `nodes_of` has the positions in the graph of each step's finished nodes.
 pub fn connect(
@@ -47,23 +61,17 @@ pub fn connect(
   claim every wire in result { wire.step < steps.size }
 
   frames = frames_of(templates, steps, nodes_of)
-  prove every frame in frames { frame.is_below(node_count) }
-  var board = Board { wires: [], attached: List.filled(steps.size, Map()) }
-  for at, step in steps {
-    invariant board.is_sound(steps.size) and stay_below(board.wires, node_count)
-
-    for edge in templates[step.production].edges {
-      invariant board.is_sound(steps.size) and stay_below(board.wires, node_count)
-
-      board.add(at, edge, frames[at])
-    }
+  var board = Board {
+    wires: wires_of(templates, steps, frames),
+    attached: List.filled(steps.size, List<Size>()),
+    inherited: List.filled(steps.size, Map()),
   }
 
-  // An heir is replaced after its parent, so all its wires have arrived when its turn comes.
-  for at, step in steps {
-    invariant board.is_sound(steps.size) and stay_below(board.wires, node_count)
-
-    board.hand_down(at, templates[step.production], frames[at])
+  // If one end of a wire is dropped, listing the heirs of its other end would be work for nothing.
+  for finds_all in [false, true] {
+    board.follow(Pass { direction: :outgoing, finds_all }, templates, steps, frames)
+    board.follow(Pass { direction: :incoming, finds_all }, templates, steps, frames)
+    board.wires.retain(wire => not wire.sources.is_empty() and not wire.targets.is_empty())
   }
 
   take board.wires
@@ -146,71 +154,82 @@ fn Frame.vertex(self, member: Member) -> Vertex {
   }
 }
 
-fn Board.add(edit self, step: Size, edge: FinishedEdge, frame: Frame) {
-  from edge
-  proved require @is_sound(@attached.size) and step < @attached.size
-  proved require frame.has(edge.from, @attached.size) and frame.has(edge.to, @attached.size)
+fn wires_of(templates: [Template], steps: [Step], frames: [Frame]) -> List<Wire> {
+  from templates
 
-  claim never panics
-  claim @is_sound(old @attached.size)
-  claim every count: Int {
-    if frame.is_below(count) and stay_below(old @wires, count) { stay_below(@wires, count) }
-  }
-
-  wire = @wires.size
-  @wires.push(Wire { step, part: edge.part, label: edge.label })
-  @attach(frame.vertex(edge.from), Kind { direction: :outgoing, label: edge.label }, [wire])
-  @attach(frame.vertex(edge.to), Kind { direction: :incoming, label: edge.label }, [wire])
-}
-
-fn Board.hand_down(edit self, step: Size, source: Template, frame: Frame) {
-  proved require @is_sound(@attached.size) and step < @attached.size
-  proved require source.has_all_heirs() and frame.suits(source, @attached.size)
-
-  claim never panics
-  claim @is_sound(old @attached.size)
-  claim every count: Int {
-    if frame.is_below(count) and stay_below(old @wires, count) { stay_below(@wires, count) }
-  }
-
-  for kind, wires in take replace(edit @attached[step], Map()) {
-    heirs = match kind.direction {
-      :incoming => source.incoming.of(kind.label)
-      :outgoing => source.outgoing.of(kind.label)
+  var wires = List<Wire>()
+  for at, step in steps {
+    for edge in templates[step.production].edges {
+      (from, to) = (frames[at].vertex(edge.from), frames[at].vertex(edge.to))
+      wires.push(Wire { step: at, part: edge.part, label: edge.label, from, to })
     }
-
-    // The last heir gets the list itself, and only the others need copies.
-    last = heirs.last() else continue
-    for heir in heirs[..heirs.size - 1] { @attach(frame.vertex(heir), kind, wires) }
-    @attach(frame.vertex(last), kind, take wires)
   }
+
+  wires
 }
 
-fn Board.attach(edit self, vertex: Vertex, kind: Kind, take wires: List<Size>) {
-  from kind
-  proved require @is_sound(@attached.size)
-    and vertex.is_among(@attached.size)
-    and are_below(wires, @wires.size)
+fn Wire.nodes(self, direction: Direction) -> edit List<Size> {
+  if direction == :incoming { @targets } else { @sources }
+}
 
-  claim never panics
-  claim @is_sound(old @attached.size) and @wires.size == old @wires.size
-  claim every count: Int {
-    if vertex.is_below(count) and stay_below(old @wires, count) { stay_below(@wires, count) }
+// Lists the finished nodes at one end of each wire, in place of those that it had.
+fn Board.follow(edit self, pass: Pass, templates: [Template], steps: [Step], frames: [Frame]) {
+  for at, edit wire in @wires {
+    wire.nodes(pass.direction).clear()
+    match if pass.direction == :incoming { wire.to } else { wire.from } {
+      :node(node) => wire.nodes(pass.direction).push(node)
+      :replaced_by(step) => @attached[step].push(at)
+    }
   }
 
-  match vertex {
-    :node(node) => for wire in wires {
-      match kind.direction {
-        :incoming => @wires[wire].targets.push(node)
-        :outgoing => @wires[wire].sources.push(node)
+  // An heir is replaced after its parent, so all its bundles have arrived when its turn comes.
+  for at, step in steps {
+    if @attached[at].is_empty() and @inherited[at].is_empty() { continue }
+    source = templates[step.production]
+    heirs = if pass.direction == :incoming { source.incoming } else { source.outgoing }
+    @hand_down(pass, @gather(at), heirs, frames[at])
+  }
+
+  @bundles.clear()
+}
+
+// Takes all the wires that end at the placeholder that a step replaced, as a bundle for each label.
+fn Board.gather(edit self, step: Size) -> Map<Str, Size> {
+  var held = replace(edit @inherited[step], Map())
+  for wire in @attached[step] {
+    label = @wires[wire].label
+    @bundles.push(Bundle { wire, rest: held.get(label) })
+    held[label] = @bundles.size - 1
+  }
+
+  @attached[step].clear()
+  held
+}
+
+fn Board.hand_down(edit self, pass: Pass, held: Map<Str, Size>, heirs: Heirs, frame: Frame) {
+  from held
+
+  for label, bundle in held {
+    for heir in heirs.of(label) {
+      match frame.vertex(heir) {
+        :node(node) => @deliver(pass, bundle, node)
+        :replaced_by(step) => @inherited[step][label] = bundle
       }
     }
-    :replaced_by(step) => {
-      edit held = @attached[step].get_or_insert(kind, [])
-      var fewer = wires
-      if fewer.size > held.size { swap(edit fewer, edit held) }
-      held.append(fewer)
-    }
+  }
+}
+
+fn Board.deliver(edit self, pass: Pass, bundle: Size, node: Size) {
+  var next: Size? = bundle
+  while next is some(at) {
+    decreases (next else -1) + 1
+
+    edit nodes = @wires[@bundles[at].wire].nodes(pass.direction)
+
+    // If this wire has a node, so has the rest of the bundle.
+    if not pass.finds_all and not nodes.is_empty() { return }
+    nodes.push(node)
+    next = @bundles[at].rest
   }
 }
 

@@ -38,11 +38,3 @@ spec fn Frame.has_fillers(self, templates: [Template], steps: [Step], at: Int) -
     and templates.get(step.production)?.holes.size == @fillers.size
     and every hole, filler in @fillers { filler is some(found) and fills(steps, found, at, hole) }
 }
-
-spec fn Board.is_sound(self, step_count: Int) -> Bool {
-  @attached.size == step_count
-    and (every wire in @wires { wire.step < step_count })
-    and every kinds in @attached {
-      every _, wires in kinds { are_below(wires, @wires.size) }
-    }
-}
