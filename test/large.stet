@@ -1,5 +1,5 @@
 // Grows large graphs in the shapes that would show deep recursion or quadratic time.
-import graphgrammar { EdgeRule, Grammar, Graph, NodeRule, Part }
+import graphgrammar { EdgeRule, Grammar, Inheritance, NodeRule, Part }
 import random
 import tasks
 
@@ -22,6 +22,19 @@ fn star() -> Grammar {
     [:placeholder_node("a", "Hub")],
     [node_rule("spoke", "Hub", spoke, nearly_always), node_rule("hub", "Hub", [:node("a", "Hub")])],
   )
+}
+
+// The same hub also hands on an edge for each product, and at last gives half of them to its dock.
+fn many_labels(count: Size) -> Grammar {
+  ends: List<Part> = [:node("mine", "Mine"), :placeholder_node("a", "Hub")]
+  products = List.filled_by(count, n => Part.edge("mine", "product {n}", "a"))
+  spoke: List<Part> = [:placeholder_node("a", "Hub"), :node("b", "Rim"), :edge("b", "to", "a")]
+  hub = NodeRule {
+    ..node_rule("hub", "Hub", [:node("a", "Hub"), :node("dock", "Dock")]),
+    by_label: List.filled_by(count / 2, n => Inheritance.incoming("product {n}", ["dock"])),
+  }
+
+  Grammar.new(ends + products, [node_rule("spoke", "Hub", spoke, nearly_always), hub])
 }
 
 // Half a million placeholders are open at once.
@@ -139,6 +152,7 @@ fn check(
 fn main() -> u8 {
   passed = [
     check("star", star, budget, budget - 1),
+    check("many labels", () => many_labels(2000), budget, budget - 3 + 2000),
     check("path", path, budget, budget - 1),
     check("bundle", bundle, 2, budget + 1),
     check("many rules", () => many_rules(100_000), 100_001, 100_000),
