@@ -39,7 +39,8 @@ fn random_ending(edit rng: Rng, name: Str, replaces: Str) -> NodeRule {
 }
 
 // Each step adds a node, a placeholder at the side, the rest of the line, and edges among those.
-fn random_grammar(edit rng: Rng) -> Grammar {
+// The start has `variety` more edges on the line, each with a label of its own.
+fn random_grammar(edit rng: Rng, variety: Size) -> Grammar {
   names: List<Text> = ["node", "side", "rest"]
   var fragment: List<Part> = [
     :node("node", "Node"),
@@ -58,14 +59,20 @@ fn random_grammar(edit rng: Rng) -> Grammar {
   }
 
   rules = [more, random_ending(edit rng, "end", "Line"), random_ending(edit rng, "side", "Side")]
-  Grammar.new([:placeholder_node("line", "Line")], rules)
+  var start: List<Part> = [:placeholder_node("line", "Line"), :placeholder_node("side", "Side")]
+  for n in 0..variety {
+    start.push(if n % 2 == 0 { :edge("side", "{n}", "line") } else { :edge("line", "{n}", "side") })
+  }
+
+  Grammar.new(start, rules)
 }
 
 // Some grammars join each node to all the later ones, and then quadratic work is only fair.
-fn has_few_edges(grammar: Grammar) -> Bool {
+fn has_few_edges(grammar: Grammar, variety: Size) -> Bool {
   var rng = random.new(1)
-  grown = grammar.grow(400, () => rng.next())
-  grown.edges.size <= 10 * grown.history.size
+  grown = grammar.grow(100, () => rng.next())
+  from_start = grown.edges.count(edge => edge.origin.step is none)
+  from_start <= 10 * variety and grown.edges.size - from_start <= 10 * grown.history.size
 }
 
 fn grows_within_limits(seed: Int, grammar: Grammar) -> Bool {
@@ -83,13 +90,15 @@ fn grows_within_limits(seed: Int, grammar: Grammar) -> Bool {
 fn main() -> u8 {
   var tried = 0, failed = 0
   for seed in 0..100 {
-    var rng = random.new(seed)
-    grammar = random_grammar(edit rng)
-    if not has_few_edges(grammar) { continue }
-    tried += 1
-    if not grows_within_limits(seed, grammar) { failed += 1 }
+    for variety in [0, 4000] {
+      var rng = random.new(seed)
+      grammar = random_grammar(edit rng, variety)
+      if not has_few_edges(grammar, variety) { continue }
+      tried += 1
+      if not grows_within_limits(seed, grammar) { failed += 1 }
+    }
   }
 
   Console.print("{failed} of {tried} grammars failed")
-  if failed == 0 and tried >= 50 { 0 } else { 1 }
+  if failed == 0 and tried >= 100 { 0 } else { 1 }
 }
