@@ -39,6 +39,7 @@ pub type Replacement = assembly.Replacement
 pub type Grammar {
   written: ProofOnly<List<Rule>>,
   templates: List<Template>,
+  routed_labels: Set<Text>,
   numbers: Numbers,
   plan: Plan,
 }
@@ -63,7 +64,7 @@ pub fn Grammar.new(
 
   templates = template.of_all(start, node_rules, edge_rules)
   check_rule_names(templates)
-  check_inherited_labels(templates)
+  routed_labels = routed_labels_of(templates)
 
   (numbers, productions) = numbering.number(templates, proof_only(written))
   spec numbered = productions
@@ -82,7 +83,7 @@ pub fn Grammar.new(
   }
 
   proof all_can_finish(written, numbers, plan)
-  Grammar { written: proof_only(written), templates, numbers, plan }
+  Grammar { written: proof_only(written), templates, routed_labels, numbers, plan }
 }
 
 // The number of nodes in the smallest finished graph, which is the least budget that will do.
@@ -128,7 +129,7 @@ pub fn Grammar.grow<E>(
   limits = Room { nodes: budget, idle_steps: max_idle_steps else budget }
   steps = derivation.derive(@plan, 0, limits, draw)
   proof steps_fit_templates(self, steps)
-  graph = assembly.assemble(@templates, steps)
+  graph = assembly.assemble(@templates, @routed_labels, steps)
   proof history_is_true(@written, @templates, steps, graph)
   graph
 }
@@ -147,16 +148,22 @@ fn check_rule_names(templates: [Template]) {
   }
 }
 
-// If a misspelled label were ignored, its edges would silently go to the usual heirs.
-fn check_inherited_labels(templates: [Template]) {
+// Returns the labels that some rule gives heirs of their own. One that no edge has is refused,
+// since the edges that a misspelled label was meant for would silently go to the usual heirs.
+fn routed_labels_of(templates: [Template]) -> Set<Text> {
   labels = Set.of(templates.flat_map(each => each.edges.map(edge => edge.label)))
+  var routed = Set<Text>()
   for each in templates {
     for label in each.incoming.by_label.keys() + each.outgoing.by_label.keys() {
       if not labels.has(label) {
         fail BadRule { rule: each.rule, mistake: :unknown_label(label) }
       }
+
+      routed.add(label)
     }
   }
+
+  routed
 }
 
 // The starting graph's own number is left out, since it isn't a placeholder to the user.

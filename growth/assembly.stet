@@ -56,7 +56,7 @@ pub fn Graph.lineage(self, origin: Origin) -> List<Size> {
   steps.reversed()
 }
 
-pub fn assemble(templates: [Template], steps: [Step]) -> Graph {
+pub fn assemble(templates: [Template], routed_labels: Set<Text>, steps: [Step]) -> Graph {
   proved require wiring.fit(templates, steps)
 
   claim never panics
@@ -65,8 +65,8 @@ pub fn assemble(templates: [Template], steps: [Step]) -> Graph {
   claim result.history.size == steps.size - 1 and records(result.history, templates, steps)
 
   (nodes, nodes_of) = place_nodes(templates, steps)
-  edges = edges_of(wiring.connect(templates, steps, nodes_of, proof_only(nodes.size)))
-  Graph { nodes, edges, history: history_of(templates, steps) }
+  wires = wiring.connect(templates, routed_labels, steps, nodes_of, proof_only(nodes.size))
+  Graph { nodes, edges: edges_of(wires), history: history_of(templates, steps) }
 }
 
 // Returns the graph's nodes, and the positions among them of each step's.

@@ -28,7 +28,9 @@ pub data Template {
   outgoing: Heirs = Heirs {},
 }
 
-pub fn Heirs.of(self, label: Str) -> [Member] { @by_label.get(label) else @usual }
+pub fn Heirs.of(self, label: Str?) -> [Member] {
+  @by_label.get(label else return @usual) else @usual
+}
 
 // The starting graph comes first.
 pub fn of_all(start: [Part], node_rules: [NodeRule], edge_rules: [EdgeRule]) -> List<Template> {

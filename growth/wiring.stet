@@ -15,6 +15,7 @@ pub type Wire {
   pub step: Size,
   pub part: Size,
   pub label: Str,
+  route: Route,
   from: Vertex,
   to: Vertex,
   pub sources: List<Size> = [],
@@ -29,26 +30,30 @@ type Frame { nodes: [Size], fillers: List<Size?>, ends: (Vertex, Vertex)? }
 
 type Direction = incoming | outgoing
 
+// A label that some rule gives heirs of its own, or none for all the others, which go the same way.
+type Route = Str?
+
 // Which end of each wire is followed, and whether it's to all the nodes that inherit it or just
 // one.
 data Pass { direction: Direction, finds_all: Bool }
 
-// The wires with one label that end at a placeholder. Its heirs share the bundle and don't copy it,
+// The wires with one route that end at a placeholder. Its heirs share the bundle and don't copy it,
 // since they may only drop it later. `rest` is the position of an earlier bundle with more of them.
 data Bundle { wire: Size, rest: Size? }
 
 // For the placeholder that each step replaced, `attached` has the wires that were written as ending
-// there, and `inherited` has the bundle of each label that its parent handed to it.
+// there, and `inherited` has the bundle of each route that its parent handed to it.
 type Board {
   wires: List<Wire>,
   attached: List<List<Size>>,
-  inherited: List<Map<Str, Size>>,
+  inherited: List<Map<Route, Size>>,
   bundles: List<Bundle> = [],
 }
 
 // `nodes_of` has the positions in the graph of each step's finished nodes.
 pub fn connect(
   templates: [Template],
+  routed_labels: Set<Text>,
   steps: [Step],
   nodes_of: [List<Size>],
   node_count: ProofOnly<Int>,
@@ -62,7 +67,7 @@ pub fn connect(
 
   frames = frames_of(templates, steps, nodes_of)
   var board = Board {
-    wires: wires_of(templates, steps, frames),
+    wires: wires_of(templates, routed_labels, steps, frames),
     attached: List.filled(steps.size, List<Size>()),
     inherited: List.filled(steps.size, Map()),
   }
@@ -154,14 +159,20 @@ fn Frame.vertex(self, member: Member) -> Vertex {
   }
 }
 
-fn wires_of(templates: [Template], steps: [Step], frames: [Frame]) -> List<Wire> {
+fn wires_of(
+  templates: [Template],
+  routed_labels: Set<Text>,
+  steps: [Step],
+  frames: [Frame],
+) -> List<Wire> {
   from templates
 
   var wires = List<Wire>()
   for at, step in steps {
     for edge in templates[step.production].edges {
       (from, to) = (frames[at].vertex(edge.from), frames[at].vertex(edge.to))
-      wires.push(Wire { step: at, part: edge.part, label: edge.label, from, to })
+      route: Route = if routed_labels.has(edge.label) { edge.label } else { none }
+      wires.push(Wire { step: at, part: edge.part, label: edge.label, route, from, to })
     }
   }
 
@@ -193,27 +204,35 @@ fn Board.follow(edit self, pass: Pass, templates: [Template], steps: [Step], fra
   @bundles.clear()
 }
 
-// Takes all the wires that end at the placeholder that a step replaced, as a bundle for each label.
-fn Board.gather(edit self, step: Size) -> Map<Str, Size> {
+// Takes all the wires that end at the placeholder that a step replaced, as a bundle for each route.
+fn Board.gather(edit self, step: Size) -> Map<Route, Size> {
   var held = replace(edit @inherited[step], Map())
   for wire in @attached[step] {
-    label = @wires[wire].label
-    @bundles.push(Bundle { wire, rest: held.get(label) })
-    held[label] = @bundles.size - 1
+    route = @wires[wire].route
+    @bundles.push(Bundle { wire, rest: held.get(route) })
+    held[route] = @bundles.size - 1
   }
 
   @attached[step].clear()
   held
 }
 
-fn Board.hand_down(edit self, pass: Pass, held: Map<Str, Size>, heirs: Heirs, frame: Frame) {
+fn Board.hand_down(edit self, pass: Pass, take held: Map<Route, Size>, heirs: Heirs, frame: Frame) {
   from held
 
-  for label, bundle in held {
-    for heir in heirs.of(label) {
+  // A sole heir gets everything in one move, however many routes there are.
+  if heirs.by_label.is_empty()
+      and heirs.usual is [sole]
+      and frame.vertex(sole) is :replaced_by(step) {
+    @inherited[step] = held
+    return
+  }
+
+  for route, bundle in held {
+    for heir in heirs.of(route) {
       match frame.vertex(heir) {
         :node(node) => @deliver(pass, bundle, node)
-        :replaced_by(step) => @inherited[step][label] = bundle
+        :replaced_by(step) => @inherited[step][route] = bundle
       }
     }
   }

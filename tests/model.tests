@@ -5,7 +5,8 @@ import random { Rng }
 // A node and an edge placeholder share the label P, and a finished edge and a placeholder share x.
 const node_placeholders: List<Text> = ["P", "Q", "R"]
 const edge_placeholders: List<Text> = ["P", "x"]
-const edge_labels: List<Text> = ["x", "y"]
+const edge_labels: List<Text> = ["x", "y", "plain", "simple"]
+const routed_labels: List<Text> = ["x", "y"]  // The others never have heirs of their own.
 
 data Rules { start: List<Part>, nodes: List<NodeRule> = [], edges: List<EdgeRule> = [] }
 
@@ -52,7 +53,7 @@ fn random_rules(edit rng: Rng) -> Rules {
     for replaces in node_placeholders {
       names = random_names(edit rng)
       var by_label = List<Inheritance>()
-      for label in edge_labels {
+      for label in routed_labels {
         if rng.chance(0.3) { by_label.push(:incoming(label, some_of(edit rng, names))) }
         if rng.chance(0.3) { by_label.push(:outgoing(label, some_of(edit rng, names))) }
       }
