@@ -88,6 +88,22 @@ fn many_rules(count: Size) -> Grammar {
   )
 }
 
+// Each town gets its name from a list, which takes a rule for each name.
+fn many_names(count: Size) -> Grammar {
+  more: List<Part> = [
+    :placeholder_node("a", "Town"),
+    :placeholder_node("b", "Road"),
+    :edge("a", "to", "b"),
+  ]
+
+  names = List.filled_by(count, n => node_rule("town {n}", "Town", [:node("a", "Town {n}")]))
+  end = NodeRule { name: "end", replaces: "Road", fragment: [], incoming: [], outgoing: [] }
+  Grammar.new(
+    [:placeholder_node("a", "Road")],
+    names + [node_rule("more", "Road", more, nearly_always), end],
+  )
+}
+
 // A key opens all the later rooms, but no key is ever placed, so each edge loses its source.
 fn missing_keys() -> Grammar {
   more: List<Part> = [
@@ -156,6 +172,7 @@ fn main() -> u8 {
     check("path", path, budget, budget - 1),
     check("bundle", bundle, 2, budget + 1),
     check("many rules", () => many_rules(100_000), 100_001, 100_000),
+    check("many names", () => many_names(20_000), budget, budget - 1),
     check("missing keys", missing_keys, budget, 0),
     check("plain rooms", plain_rooms, budget, budget / 2 - 1),
   ]
