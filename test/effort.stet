@@ -1,10 +1,12 @@
-// The work of growing a graph should follow its size, however the rules hand on or drop its edges.
-// This draws grammars that grow one long line, since quadratic work shows soonest there.
+// The work of growing a graph should follow its size, however many rules there are, and however
+// they hand on or drop its edges. This draws grammars that grow one long line, since quadratic work
+// shows soonest there.
 import graphgrammar { Grammar, Inheritance, NodeRule, Part }
 import random { Rng }
 import tasks
 
 const budget = 100_000
+const nearly_always = 4_000_000_000
 const labels: List<Text> = ["x", "y"]
 
 // Each graph takes about 0.2 s and 150 MB.
@@ -40,7 +42,7 @@ fn random_ending(edit rng: Rng, name: Str, replaces: Str) -> NodeRule {
 
 // Each step adds a node, a placeholder at the side, the rest of the line, and edges among those.
 // The start has `variety` more edges on the line, each with a label of its own.
-fn random_grammar(edit rng: Rng, variety: Size) -> Grammar {
+fn random_wiring(edit rng: Rng, variety: Size) -> Grammar {
   names: List<Text> = ["node", "side", "rest"]
   var fragment: List<Part> = [
     :node("node", "Node"),
@@ -55,7 +57,7 @@ fn random_grammar(edit rng: Rng, variety: Size) -> Grammar {
 
   more = NodeRule {
     ..random_rule(edit rng, "more", "Line", fragment, names),
-    weight: 4_000_000_000,
+    weight: nearly_always,
   }
 
   rules = [more, random_ending(edit rng, "end", "Line"), random_ending(edit rng, "side", "Side")]
@@ -65,6 +67,33 @@ fn random_grammar(edit rng: Rng, variety: Size) -> Grammar {
   }
 
   Grammar.new(start, rules)
+}
+
+// The placeholders at the side have many rules, of mixed sizes and weights, and some are idle. Many
+// may still be open when the room for nodes or for idle steps runs out.
+fn random_choices(edit rng: Rng) -> Grammar {
+  largest = 1 + rng.below(4)
+  recursive_share = rng.float()
+  var rules = List.filled_by(50_000, at => {
+    var fragment = List.filled_by(rng.below(largest + 1), n => Part.node("{n}", "Node"))
+    if rng.chance(recursive_share) { fragment.push(:placeholder_node("side", "Side")) }
+    NodeRule { ..plain_rule("{at}", "Side", fragment), weight: u32(1 + rng.below(99)) }
+  })
+
+  more: List<Part> = [
+    :node("node", "Node"),
+    :placeholder_node("side", "Side"),
+    :placeholder_node("rest", "Line"),
+  ]
+
+  rules.push(NodeRule { ..plain_rule("more", "Line", more), weight: nearly_always })
+  rules.extend([plain_rule("end", "Line", []), plain_rule("no side", "Side", [])])
+  sides = List.filled_by(rng.below(2) * budget, n => Part.placeholder_node("{n}", "Side"))
+  Grammar.new(sides + [Part.placeholder_node("line", "Line")], rules)
+}
+
+fn plain_rule(name: Str, replaces: Str, fragment: [Part]) -> NodeRule {
+  NodeRule { name, replaces, fragment, incoming: [], outgoing: [] }
 }
 
 // Some grammars join each node to all the later ones, and then quadratic work is only fair.
@@ -92,13 +121,19 @@ fn main() -> u8 {
   for seed in 0..100 {
     for variety in [0, 4000] {
       var rng = random.new(seed)
-      grammar = random_grammar(edit rng, variety)
+      grammar = random_wiring(edit rng, variety)
       if not has_few_edges(grammar, variety) { continue }
       tried += 1
       if not grows_within_limits(seed, grammar) { failed += 1 }
     }
   }
 
+  for seed in 100..112 {
+    var rng = random.new(seed)
+    tried += 1
+    if not grows_within_limits(seed, random_choices(edit rng)) { failed += 1 }
+  }
+
   Console.print("{failed} of {tried} grammars failed")
-  if failed == 0 and tried >= 100 { 0 } else { 1 }
+  if failed == 0 and tried >= 120 { 0 } else { 1 }
 }
