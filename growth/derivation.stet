@@ -23,6 +23,10 @@ pub data Room { nodes: Int, idle_steps: Int }
 
 type Opening { placeholder: Size, slot: Slot }
 
+// The productions for a placeholder that fit in some room, with the running total of their weights.
+// Room only shrinks, so a menu is right for as long as there's room for the most that any `needs`.
+type Menu { productions: List<Size>, totals: List<i128>, needs: Cost, room: ProofOnly<Room> }
+
 // Returns the steps in the order that they were taken, beginning with the production `start`.
 pub fn derive<E>(plan: Plan, start: Size, limits: Room, draw: fn() -> u64 fails E) -> List<Step> {
   require start < plan.productions.size
@@ -44,7 +48,7 @@ pub fn derive<E>(plan: Plan, start: Size, limits: Room, draw: fn() -> u64 fails 
 
   // Each choice is offered all the room that the earlier ones left.
   spec spare = limits.nodes - plan.smallest_with(start)
-  claim before choose(_, _, offered, _) {
+  claim before choose(_, _, offered, _, _) {
     is_left(plan, spare, limits.idle_steps, choose.calls, offered)
   }
 
@@ -54,6 +58,7 @@ pub fn derive<E>(plan: Plan, start: Size, limits: Room, draw: fn() -> u64 fails 
   var room = Room { ..limits, nodes: limits.nodes - needed }
   var steps: List<Step> = [Step { production: start, fills: none }]
   var open = openings(plan.productions[start].holes, 0)
+  var menus = Map<Size, Menu>()
   proof start_opens_its_holes(plan, steps, open)
   while not open.is_empty() {
     // Each node of the budget has been made, is reserved for an open placeholder, or is spare.
@@ -62,6 +67,7 @@ pub fn derive<E>(plan: Plan, start: Size, limits: Room, draw: fn() -> u64 fails 
     invariant idle_steps_taken(plan, steps) + room.idle_steps == limits.idle_steps
     invariant is_left(plan, spare, limits.idle_steps, choose.calls, room)
     invariant is_under_way(plan, steps, open)
+    invariant are_kept(plan, menus, room)
     invariant steps.size > 0 and steps[0].production == start
     invariant every each in open { each.placeholder < plan.smallest.size }
     decreases (room.nodes, room.idle_steps, work_left(plan, open))
@@ -72,7 +78,8 @@ pub fn derive<E>(plan: Plan, start: Size, limits: Room, draw: fn() -> u64 fails 
     // Taking them in order would let the first placeholder spend all the room.
     pick = Int(draw() % u64(open.size))
     opening = open.swap_remove(pick)
-    production = choose(plan, opening.placeholder, room, draw())
+    refresh(edit menus, plan, opening.placeholder, room)
+    production = choose(plan, opening.placeholder, room, menus[opening.placeholder], draw())
     room.nodes -= plan.costs[production].nodes
     room.idle_steps -= plan.costs[production].idle_steps
     added = openings(plan.productions[production].holes, steps.size)
@@ -97,9 +104,50 @@ fn openings(holes: [Size], step: Size) -> List<Opening> {
   })
 }
 
+// Makes a placeholder's menu, unless the one that it has is still right.
+fn refresh(edit menus: Map<Size, Menu>, plan: Plan, placeholder: Size, room: Room) {
+  proved require placeholder < plan.smallest.size and are_kept(plan, menus, room)
+
+  claim never panics
+  claim are_kept(plan, menus, room)
+  claim menus.get(placeholder) is some(menu) and menu.is_for(plan, placeholder, room)
+
+  if menus.get(placeholder) is some(menu) and room.fits(menu.needs) {
+    proof same_ones_fit(plan, placeholder, menu.room, room, plan.productions.size)
+    return
+  }
+
+  menus[placeholder] = Menu.new(plan, placeholder, room)
+}
+
+fn Menu.new(plan: Plan, placeholder: Size, room: Room) -> Menu {
+  proved require placeholder < plan.smallest.size
+
+  claim never panics
+  claim result.room == room and result.is_for(plan, placeholder, room) and result.has_needs(plan)
+
+  productions = plan.candidates[placeholder].filter(index => room.fits(plan.costs[index]))
+  prove productions == fitting_before(plan, placeholder, room, plan.productions.size)
+  var totals = List<i128>(), total: i128 = 0, needs = free
+  for at, index in productions {
+    invariant totals.size == at and total == weight_of(plan, productions[..at])
+    invariant 0 <= total <= at * u32.max_value()
+    invariant every done, each in totals { each == weight_of(plan, productions[..done + 1]) }
+    invariant every done in productions[..at] { is_within_cost(plan, done, needs) }
+
+    total += plan.productions[index].weight
+    totals.push(total)
+    needs.nodes = max(needs.nodes, plan.costs[index].nodes)
+    needs.idle_steps = max(needs.idle_steps, plan.costs[index].idle_steps)
+  }
+
+  Menu { productions, totals, needs, room: proof_only(room) }
+}
+
 // Picks one of the productions that fit, in proportion to their weights.
-fn choose(plan: Plan, placeholder: Size, room: Room, number: u64) -> Size {
+fn choose(plan: Plan, placeholder: Size, room: Room, menu: Menu, number: u64) -> Size {
   proved require placeholder < plan.smallest.size and room.nodes >= 0 and room.idle_steps >= 0
+  proved require menu.is_for(plan, placeholder, room)
 
   claim never panics
   claim result < plan.productions.size and plan.productions[result].placeholder == placeholder
@@ -107,39 +155,28 @@ fn choose(plan: Plan, placeholder: Size, room: Room, number: u64) -> Size {
 
   claim is_drawn(plan, placeholder, room, number, result)
 
-  fitting = plan.candidates[placeholder].filter(index => room.fits(plan.costs[index]))
-  total = fitting.sum(index => i128(plan.productions[index].weight))
   proof fitting_have_the_shares(plan, placeholder, room, plan.productions.size)
-  prove fitting == fitting_before(plan, placeholder, room, plan.productions.size)
-  prove total == weight_of(plan, fitting)
-  var ticket = i128(number) % total
-  for at, index in fitting {
-    invariant 0 <= ticket < fitting[at..].sum(each => i128(plan.productions[each].weight))
-    invariant ticket + weight_of(plan, fitting[..at]) == i128(number) % total
-
-    ticket -= plan.productions[index].weight
-    if ticket < 0 { return index }
-  }
-
-  panic("the ticket is below the total of the weights")
+  ticket = i128(number) % (menu.totals.last() else panic("a free production always fits"))
+  menu.productions[menu.totals.partition_point(total => total <= ticket)]
 }
 
 // No production is passed over if it can be finished: there's a number that chooses it. Beyond 2^32
 // productions, there could be more tickets than numbers.
-pub proof fn any_that_fits_can_be_chosen(plan: Plan, room: Room, index: Size) {
+pub proof fn any_that_fits_can_be_chosen(plan: Plan, room: Room, menu: Menu, index: Size) {
   require index < plan.productions.size <= 1 << 32
   require room.nodes >= 0 and room.idle_steps >= plan.costs[index].idle_steps
 
   spec placeholder = plan.productions[index].placeholder
 
+  require menu.is_for(plan, placeholder, room)
   require plan.smallest_with(index) <= plan.smallest[placeholder] + room.nodes
 
   spec ticket = shares_before(plan, placeholder, room, index)
   claim 0 <= ticket < 1 << 64
-    and if choose(plan, placeholder, room, u64(ticket)) returns chosen { chosen == index }
+    and if choose(plan, placeholder, room, menu, u64(ticket)) returns chosen { chosen == index }
 
   number = u64(ticket)
-  if choose(plan, placeholder, room, number) returns chosen {
+  if choose(plan, placeholder, room, menu, number) returns chosen {
     first_ticket_draws(plan, placeholder, room, index, number, chosen)
   }
 }

@@ -32,7 +32,9 @@ test "each production that fits gets its weight's share of the numbers" {
   ])
 
   room = Room { nodes: 3, idle_steps: 0 }
-  expect List.filled_by(10, n => choose(plan, 1, room, u64(n))) == [1, 1, 3, 3, 3, 1, 1, 3, 3, 3]
+  menu = Menu.new(plan, 1, room)
+  expect List.filled_by(10, n => choose(plan, 1, room, menu, u64(n)))
+    == [1, 1, 3, 3, 3, 1, 1, 3, 3, 3]
 }
 
 test "neither of two placeholders is favored for the room" {

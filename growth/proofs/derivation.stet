@@ -138,6 +138,43 @@ spec fn weight_of(plan: Plan, indexes: [Int]) -> Int {
   indexes.sum(index => plan.productions.get(index)?.weight else 0)
 }
 
+spec fn Menu.is_for(self, plan: Plan, placeholder: Size, room: Room) -> Bool {
+  @productions == fitting_before(plan, placeholder, room, plan.productions.size)
+    and @totals.size == @productions.size
+    and every at, total in @totals { total == weight_of(plan, @productions[..at + 1]) }
+}
+
+spec fn is_within_cost(plan: Plan, index: Int, most: Cost) -> Bool {
+  plan.costs.get(index) is some(cost)
+    and cost.nodes <= most.nodes
+    and cost.idle_steps <= most.idle_steps
+}
+
+spec fn Menu.has_needs(self, plan: Plan) -> Bool {
+  every index in @productions { is_within_cost(plan, index, @needs) }
+}
+
+// Whether each menu was made for its placeholder, when there was at least this much room.
+spec fn are_kept(plan: Plan, menus: Map<Size, Menu>, room: Room) -> Bool {
+  every placeholder, menu in menus {
+    menu.is_for(plan, placeholder, menu.room)
+      and menu.has_needs(plan)
+      and room.nodes <= menu.room.nodes
+      and room.idle_steps <= menu.room.idle_steps
+  }
+}
+
+proof fn same_ones_fit(plan: Plan, placeholder: Size, more: Room, less: Room, count: Int) {
+  require 0 <= count <= plan.productions.size
+  require less.nodes <= more.nodes and less.idle_steps <= more.idle_steps
+  require every index in fitting_before(plan, placeholder, more, count) {
+    plan.costs.get(index) is some(cost) and less.fits(cost)
+  }
+
+  claim fitting_before(plan, placeholder, less, count)
+    == fitting_before(plan, placeholder, more, count)
+}
+
 proof fn fitting_have_the_shares(plan: Plan, placeholder: Size, room: Room, count: Int) {
   require 0 <= count <= plan.productions.size
   decreases count
