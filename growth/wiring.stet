@@ -48,6 +48,7 @@ type Board {
   attached: List<List<Size>>,
   inherited: List<Map<Route, Size>>,
   bundles: List<Bundle> = [],
+  node_count: ProofOnly<Int>,
 }
 
 // `nodes_of` has the positions in the graph of each step's finished nodes.
@@ -66,14 +67,18 @@ pub fn connect(
   claim every wire in result { wire.step < steps.size }
 
   frames = frames_of(templates, steps, nodes_of)
+  prove suit(frames, templates, steps, node_count)
   var board = Board {
-    wires: wires_of(templates, routed_labels, steps, frames),
+    wires: wires_of(templates, routed_labels, steps, frames, node_count),
     attached: List.filled(steps.size, List<Size>()),
     inherited: List.filled(steps.size, Map()),
+    node_count,
   }
 
   // If one end of a wire is dropped, listing the heirs of its other end would be work for nothing.
   for finds_all in [false, true] {
+    invariant board.is_between_passes(steps.size) and board.node_count == node_count
+
     board.follow(Pass { direction: :outgoing, finds_all }, templates, steps, frames)
     board.follow(Pass { direction: :incoming, finds_all }, templates, steps, frames)
     board.wires.retain(wire => not wire.sources.is_empty() and not wire.targets.is_empty())
@@ -88,6 +93,7 @@ fn frames_of(templates: [Template], steps: [Step], nodes_of: [List<Size>]) -> Li
   claim never panics
   claim result.size == steps.size
     and every at, frame in result { frame.suits(templates[steps[at].production], steps.size) }
+  claim every at, frame in result { frame.is_filled_after(at) }
   claim every count: Int {
     if every made in nodes_of { are_below(made, count) } {
       every frame in result { frame.is_below(count) }
@@ -164,12 +170,21 @@ fn wires_of(
   routed_labels: Set<Text>,
   steps: [Step],
   frames: [Frame],
+  node_count: ProofOnly<Int>,
 ) -> List<Wire> {
   from templates
+  proved require suit(frames, templates, steps, node_count)
+
+  claim never panics
+  claim are_sound(result, steps.size, node_count)
 
   var wires = List<Wire>()
   for at, step in steps {
+    invariant are_sound(wires, steps.size, node_count)
+
     for edge in templates[step.production].edges {
+      invariant are_sound(wires, steps.size, node_count)
+
       (from, to) = (frames[at].vertex(edge.from), frames[at].vertex(edge.to))
       route: Route = if routed_labels.has(edge.label) { edge.label } else { none }
       wires.push(Wire { step: at, part: edge.part, label: edge.label, route, from, to })
@@ -185,7 +200,15 @@ fn Wire.nodes(self, direction: Direction) -> edit List<Size> {
 
 // Lists the finished nodes at one end of each wire, in place of those that it had.
 fn Board.follow(edit self, pass: Pass, templates: [Template], steps: [Step], frames: [Frame]) {
+  proved require @is_between_passes(steps.size) and suit(frames, templates, steps, @node_count)
+
+  claim terminates
+  claim never panics
+  claim @is_between_passes(steps.size) and @node_count == old @node_count
+
   for at, edit wire in @wires {
+    invariant @is_sound(steps.size, 0)
+
     wire.nodes(pass.direction).clear()
     match if pass.direction == :incoming { wire.to } else { wire.from } {
       :node(node) => wire.nodes(pass.direction).push(node)
@@ -195,10 +218,12 @@ fn Board.follow(edit self, pass: Pass, templates: [Template], steps: [Step], fra
 
   // An heir is replaced after its parent, so all its bundles have arrived when its turn comes.
   for at, step in steps {
+    invariant @is_sound(steps.size, at) and @node_count == old @node_count
+
     if @attached[at].is_empty() and @inherited[at].is_empty() { continue }
     source = templates[step.production]
     heirs = if pass.direction == :incoming { source.incoming } else { source.outgoing }
-    @hand_down(pass, @gather(at), heirs, frames[at])
+    @hand_down(pass, at, heirs, frames[at])
   }
 
   @bundles.clear()
@@ -206,8 +231,17 @@ fn Board.follow(edit self, pass: Pass, templates: [Template], steps: [Step], fra
 
 // Takes all the wires that end at the placeholder that a step replaced, as a bundle for each route.
 fn Board.gather(edit self, step: Size) -> Map<Route, Size> {
+  proved require @is_sound(@attached.size, step) and step < @attached.size
+
+  claim never panics
+  claim @is_sound(old @attached.size, step + 1) and @node_count == old @node_count
+  claim are_held(result, @bundles.size)
+
   var held = replace(edit @inherited[step], Map())
   for wire in @attached[step] {
+    invariant are_chained(@bundles, @wires.size) and are_held(held, @bundles.size)
+    invariant @bundles.size >= old @bundles.size
+
     route = @wires[wire].route
     @bundles.push(Bundle { wire, rest: held.get(route) })
     held[route] = @bundles.size - 1
@@ -217,30 +251,52 @@ fn Board.gather(edit self, step: Size) -> Map<Route, Size> {
   held
 }
 
-fn Board.hand_down(edit self, pass: Pass, take held: Map<Route, Size>, heirs: Heirs, frame: Frame) {
-  from held
+fn Board.hand_down(edit self, pass: Pass, step: Size, heirs: Heirs, frame: Frame) {
+  proved require @is_sound(@attached.size, step) and step < @attached.size
+  proved require frame.has_heirs(heirs, @attached.size)
+    and frame.is_below(@node_count)
+    and frame.is_filled_after(step)
+
+  claim terminates
+  claim never panics
+  claim @is_sound(old @attached.size, step + 1) and @node_count == old @node_count
+
+  held = @gather(step)
 
   // A sole heir gets everything in one move, however many routes there are.
   if heirs.by_label.is_empty()
       and heirs.usual is [sole]
-      and frame.vertex(sole) is :replaced_by(step) {
-    @inherited[step] = held
+      and frame.vertex(sole) is :replaced_by(later) {
+    @inherited[later] = held
     return
   }
 
   for route, bundle in held {
+    invariant @is_sound(old @attached.size, step + 1) and are_held(held, @bundles.size)
+
     for heir in heirs.of(route) {
+      invariant @is_sound(old @attached.size, step + 1) and are_held(held, @bundles.size)
+
       match frame.vertex(heir) {
         :node(node) => @deliver(pass, bundle, node)
-        :replaced_by(step) => @inherited[step][route] = bundle
+        :replaced_by(later) => @inherited[later][route] = bundle
       }
     }
   }
 }
 
 fn Board.deliver(edit self, pass: Pass, bundle: Size, node: Size) {
+  proved require are_sound(@wires, @attached.size, @node_count) and node < @node_count
+  proved require are_chained(@bundles, @wires.size) and bundle < @bundles.size
+
+  claim terminates
+  claim never panics
+  claim are_sound(@wires, @attached.size, @node_count) and @wires.size == old @wires.size
+
   var next: Size? = bundle
   while next is some(at) {
+    invariant are_sound(@wires, @attached.size, @node_count) and @wires.size == old @wires.size
+    invariant (next else -1) < @bundles.size
     decreases (next else -1) + 1
 
     edit nodes = @wires[@bundles[at].wire].nodes(pass.direction)

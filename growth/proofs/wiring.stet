@@ -38,3 +38,64 @@ spec fn Frame.has_fillers(self, templates: [Template], steps: [Step], at: Int) -
     and templates.get(step.production)?.holes.size == @fillers.size
     and every hole, filler in @fillers { filler is some(found) and fills(steps, found, at, hole) }
 }
+
+spec fn Frame.has_heirs(self, heirs: Heirs, step_count: Int) -> Bool {
+  @has_all(heirs.usual, step_count)
+    and every _, members in heirs.by_label { @has_all(members, step_count) }
+}
+
+// An heir is never an end of the edge that was replaced.
+spec fn Frame.has_all(self, heirs: [Member], step_count: Int) -> Bool {
+  every heir in heirs { heir is :node(_) | :hole(_) and @has(heir, step_count) }
+}
+
+spec fn Frame.is_filled_after(self, at: Int) -> Bool {
+  every filler in @fillers { filler is some(step) and step > at }
+}
+
+spec fn suit(frames: [Frame], templates: [Template], steps: [Step], node_count: Int) -> Bool {
+  template.are_sound(templates) and frames.size == steps.size and every at, frame in frames {
+    steps[at].production < templates.size
+      and frame.suits(templates[steps[at].production], steps.size)
+      and frame.is_below(node_count)
+      and frame.is_filled_after(at)
+  }
+}
+
+spec fn are_sound(wires: [Wire], step_count: Int, node_count: Int) -> Bool {
+  every wire in wires {
+    wire.step < step_count
+      and wire.from.is_among(step_count)
+      and wire.to.is_among(step_count)
+      and wire.from.is_below(node_count)
+      and wire.to.is_below(node_count)
+      and are_below(wire.sources, node_count)
+      and are_below(wire.targets, node_count)
+  }
+}
+
+// Whether all that the board refers to is there, and the first `done` steps hold nothing.
+spec fn Board.is_sound(self, step_count: Int, done: Int) -> Bool {
+  @attached.size == step_count
+    and @inherited.size == step_count
+    and are_sound(@wires, step_count, @node_count)
+    and (every at, wires in @attached {
+      are_below(wires, @wires.size) and (at >= done or wires.size == 0)
+    })
+    and (every at, held in @inherited {
+      are_held(held, @bundles.size) and (at >= done or held.size == 0)
+    })
+    and are_chained(@bundles, @wires.size)
+}
+
+spec fn Board.is_between_passes(self, step_count: Int) -> Bool {
+  @is_sound(step_count, step_count) and @bundles.size == 0
+}
+
+spec fn are_held(held: Map<Route, Size>, bundle_count: Int) -> Bool {
+  every _, bundle in held { bundle < bundle_count }
+}
+
+spec fn are_chained(bundles: [Bundle], wire_count: Int) -> Bool {
+  every at, bundle in bundles { bundle.wire < wire_count and (bundle.rest else -1) < at }
+}
