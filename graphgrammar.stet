@@ -126,6 +126,11 @@ pub fn Grammar.grow<E>(
   claim if succeeds { meaning.replacements_are_as_written(@written, result) }
   claim if succeeds { meaning.nodes_are_as_written(@written, result) }
 
+  // None of the caller's room is held back.
+  claim before derivation.derive(_, _, offered, _) {
+    offered.nodes == budget and offered.idle_steps == (max_idle_steps else budget)
+  }
+
   limits = Room { nodes: budget, idle_steps: max_idle_steps else budget }
   steps = derivation.derive(@plan, 0, limits, draw)
   proof steps_fit_templates(self, steps)

@@ -52,6 +52,8 @@ pub fn derive<E>(plan: Plan, start: Size, limits: Room, draw: fn() -> u64 fails 
     is_left(plan, spare, limits.idle_steps, choose.calls, offered)
   }
 
+  claim if succeeds { are_as_chosen(result, choose.calls) }
+
   needed = plan.smallest_with(start)
   if limits.nodes < needed { fail BudgetTooSmall { budget: limits.nodes, needed } }
 
@@ -66,6 +68,7 @@ pub fn derive<E>(plan: Plan, start: Size, limits: Room, draw: fn() -> u64 fails 
     invariant nodes_made(plan, steps) + nodes_reserved(plan, open) + room.nodes == limits.nodes
     invariant idle_steps_taken(plan, steps) + room.idle_steps == limits.idle_steps
     invariant is_left(plan, spare, limits.idle_steps, choose.calls, room)
+    invariant are_as_chosen(steps, choose.calls)
     invariant is_under_way(plan, steps, open)
     invariant are_kept(plan, menus, room)
     invariant steps.size > 0 and steps[0].production == start
@@ -247,6 +250,12 @@ spec fn is_left(
   room.nodes == nodes - choices.sum(choice => cost_of(plan, choice.result).nodes)
     and room.idle_steps
       == idle_steps - choices.sum(choice => cost_of(plan, choice.result).idle_steps)
+}
+
+// Whether the steps after the first use just the productions that were chosen, in that order.
+spec fn are_as_chosen(steps: [Step], choices: [CallOf<choose>]) -> Bool {
+  steps.size == choices.size + 1
+    and every at, choice in choices { choice.result == steps[at + 1].production }
 }
 
 spec fn nodes_reserved(plan: Plan, open: [Opening]) -> Int {
