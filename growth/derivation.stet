@@ -161,18 +161,7 @@ fn choose(plan: Plan, placeholder: Size, room: Room, menu: Menu, number: u64) ->
   proof fitting_have_the_shares(plan, placeholder, room, plan.productions.size)
   ticket = i128(number) % (menu.totals.last() else panic("a free production always fits"))
   at = menu.totals.partition_point(total => total <= ticket)
-  prove menu.productions[..menu.productions.size] == menu.productions
-  prove ticket == i128(number) % weight_of(plan, menu.productions)
-  prove at < menu.productions.size
   prove ticket < menu.totals[at] and (at == 0 or menu.totals[at - 1] <= ticket)
-  prove menu.totals[at] == weight_of(plan, menu.productions[..at + 1])
-  prove weight_of(plan, menu.productions[..at]) == if at == 0 { 0 } else { menu.totals[at - 1] }
-  prove weight_of(plan, menu.productions[..at])
-    <= ticket
-    < weight_of(plan, menu.productions[..at + 1])
-  prove weight_of(plan, menu.productions[..at + 1])
-    == weight_of(plan, menu.productions[..at])
-      + share(plan, placeholder, room, menu.productions[at])
   menu.productions[at]
 }
 

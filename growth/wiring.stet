@@ -67,7 +67,6 @@ pub fn connect(
   claim every wire in result { wire.step < steps.size }
 
   frames = frames_of(templates, steps, nodes_of)
-  prove suit(frames, templates, steps, node_count)
   var board = Board {
     wires: wires_of(templates, routed_labels, steps, frames, node_count),
     attached: List.filled(steps.size, List<Size>()),
@@ -77,8 +76,6 @@ pub fn connect(
 
   // If one end of a wire is dropped, listing the heirs of its other end would be work for nothing.
   for finds_all in [false, true] {
-    invariant board.is_between_passes(steps.size) and board.node_count == node_count
-
     board.follow(Pass { direction: :outgoing, finds_all }, templates, steps, frames)
     board.follow(Pass { direction: :incoming, finds_all }, templates, steps, frames)
     board.wires.retain(wire => not wire.sources.is_empty() and not wire.targets.is_empty())
@@ -183,8 +180,6 @@ fn wires_of(
     invariant are_sound(wires, steps.size, node_count)
 
     for edge in templates[step.production].edges {
-      invariant are_sound(wires, steps.size, node_count)
-
       (from, to) = (frames[at].vertex(edge.from), frames[at].vertex(edge.to))
       route: Route = if routed_labels.has(edge.label) { edge.label } else { none }
       wires.push(Wire { step: at, part: edge.part, label: edge.label, route, from, to })
@@ -218,7 +213,8 @@ fn Board.follow(edit self, pass: Pass, templates: [Template], steps: [Step], fra
 
   // An heir is replaced after its parent, so all its bundles have arrived when its turn comes.
   for at, step in steps {
-    invariant @is_sound(steps.size, at) and @node_count == old @node_count
+    // Nothing is left behind at an earlier step.
+    invariant @is_sound(steps.size, at)
 
     if @attached[at].is_empty() and @inherited[at].is_empty() { continue }
     source = templates[step.production]
@@ -240,7 +236,6 @@ fn Board.gather(edit self, step: Size) -> Map<Route, Size> {
   var held = replace(edit @inherited[step], Map())
   for wire in @attached[step] {
     invariant are_chained(@bundles, @wires.size) and are_held(held, @bundles.size)
-    invariant @bundles.size >= old @bundles.size
 
     route = @wires[wire].route
     @bundles.push(Bundle { wire, rest: held.get(route) })
@@ -275,8 +270,6 @@ fn Board.hand_down(edit self, pass: Pass, step: Size, heirs: Heirs, frame: Frame
     invariant @is_sound(old @attached.size, step + 1) and are_held(held, @bundles.size)
 
     for heir in heirs.of(route) {
-      invariant @is_sound(old @attached.size, step + 1) and are_held(held, @bundles.size)
-
       match frame.vertex(heir) {
         :node(node) => @deliver(pass, bundle, node)
         :replaced_by(later) => @inherited[later][route] = bundle
@@ -295,8 +288,6 @@ fn Board.deliver(edit self, pass: Pass, bundle: Size, node: Size) {
 
   var next: Size? = bundle
   while next is some(at) {
-    invariant are_sound(@wires, @attached.size, @node_count) and @wires.size == old @wires.size
-    invariant (next else -1) < @bundles.size
     decreases (next else -1) + 1
 
     edit nodes = @wires[@bundles[at].wire].nodes(pass.direction)
