@@ -71,7 +71,7 @@ demo/main.stet grows a quest with branches, locks and keys, and prints its outli
 A fragment, like the starting graph, is a list of parts: `:node(name, label)`, `:edge(source, label, target)`, and `:placeholder_node` and `:placeholder_edge` with the same fields. Names are local to the fragment. A placeholder's label says which rules can replace it.
 
 - **A `NodeRule`** says which of its nodes inherit the placeholder's `incoming` and `outgoing` edges. Each of those heirs gets a copy, and an empty list drops the edge. To treat one label differently, add `by_label: [:incoming("unlocks", ["door"])]`.
-- **An `EdgeRule`** calls the two ends of the placeholder `"from"` and `"to"`. An edge is replaced before the nodes at its ends, so their heirs inherit the finished edges that it grew into.
+- **An `EdgeRule`** calls the two ends of the placeholder `"from"` and `"to"`. An edge counts as replaced before the nodes at its ends, even if the history lists it later, so their heirs inherit the finished edges that it grew into.
 - **A `weight`** is 1 unless you give one. Of the rules that leave room to finish, each is chosen in proportion to its weight. The budget is a ceiling and not a target, so for larger graphs give more weight to the rules that have placeholders.
 
 ## The calls
@@ -80,14 +80,16 @@ A fragment, like the starting graph, is a list of parts: `:node(name, label)`, `
 | `Grammar.new(start, node_rules, edge_rules)` | Checks the rules. It fails with `BadRule` for a mistake such as a misspelled name, or with `NeverFinishes`, which lists every placeholder that can never finish. |
 | `grammar.smallest_size()` | The least budget that will do. |
 | `grammar.smallest_size_of(:node("Supplier"))` | The fewest nodes that a placeholder can turn into. |
-| `grammar.grow(budget, draw)` | Grows a `Graph`, or fails with `BudgetTooSmall`. `draw` returns any u64, and its failures pass through. The same numbers give the same graph. |
+| `grammar.grow(budget, draw)` | Grows a `Graph`, or fails with `BudgetTooSmall`. `draw` returns any u64, and its failures pass through. Its low bits have to be random, as those of `random` are. The same numbers give the same graph. |
 | `graph.nodes`, `graph.edges` | The finished graph. An edge's `from` and `to` are positions in `nodes`. |
 | `graph.history` | Each replacement, in the order chosen: the `rule`, what it `replaced`, and that placeholder's `origin`. |
 | `graph.lineage(node.origin)` | The positions in the history of the replacements that led to a node or an edge. |
 
 An `origin` has the `step` of the history that made something (none for the starting graph), and its position in that fragment as `part`.
 
-Some rules add no nodes and could be used forever, such as one that splits a link into two links. Such *idle steps* are limited separately, to the same number as the budget, unless you pass `max_idle_steps` to `grow`. Edges have no budget. A graph of a million nodes and edges takes about a second and 600 MB.
+Some rules add no nodes and could be used forever, such as one that splits a link into two links. Such *idle steps* are limited separately, to the same number as the budget, unless you pass `max_idle_steps` to `grow`.
+
+Edges have no budget, and several heirs multiply them, so 300 nodes can have millions. A graph of a million nodes and edges takes a second or two and up to 800 MB. Each label that has heirs of its own in `by_label` can add work at each replacement that hands it on, so hundreds of those on one long line of heirs are slow.
 
 ## What's proved, and what's tested
 The claims on `Grammar` are about the rules as you wrote them, and meaning.stet defines their terms.
@@ -104,8 +106,8 @@ The claims on `Grammar` are about the rules as you wrote them, and meaning.stet 
 - Every origin in a graph is the starting graph or a step of its history. For any such origin, `lineage` returns just the chain of replacements that led to it.
 
 **Proved of each choice of a rule:**
-- It's offered all the nodes and idle steps that the earlier choices left, and takes no more than that.
-- The rules that fit share the numbers exactly by their weights, modulo the total weight, so each has a number that chooses it (with up to 2^32 rules). That the number is the one you supplied, and that the limit on idle steps is the one you gave, is only tested.
+- It's offered all that the earlier choices left of your budget and your idle steps, and takes no more than that. The rule that it chooses is the one that's used.
+- The rules that fit share the numbers exactly by their weights, modulo the total weight, so each has a number that chooses it (with up to 2^32 rules). That the number is the one you supplied is only tested.
 
 **Checked each time a grammar is built,** with a panic if it fails: every placeholder has a rule that leads toward its smallest size and isn't counted as idle. The proof that growth never gets stuck rests on this check.
 
@@ -114,4 +116,5 @@ The claims on `Grammar` are about the rules as you wrote them, and meaning.stet 
 - The order of nodes and edges, and which open placeholder a number picks.
 - That a rule is only counted as idle if it could be repeated forever.
 - That `Grammar.new` ends without a panic, and gives `BadRule` for just the rules that have a mistake.
-- The wording of failures, and graphs of a million nodes.
+- The wording of failures.
+- Time and memory, on graphs of a million nodes and on random grammars.

@@ -6,7 +6,7 @@ import tasks
 const budget = 1_000_000
 const nearly_always = 4_000_000_000
 
-// Each shape takes about a second and 600 MB.
+// Each shape takes a second or two, and up to 800 MB.
 const limits = tasks.Limits { cpu: :total(15s), memory: 2 << 30 }
 
 data WrongSize { nodes: Size, edges: Size }
