@@ -24,7 +24,7 @@ pub data Room { nodes: Int, idle_steps: Int }
 type Opening { placeholder: Size, slot: Slot }
 
 // The productions for a placeholder that fit in some room, with the running total of their weights.
-// Room only shrinks, so a menu is right for as long as there's room for the most that any `needs`.
+// `needs` is the most that any of them costs. Room only shrinks, so it's right while that fits.
 type Menu { productions: List<Size>, totals: List<i128>, needs: Cost, room: ProofOnly<Room> }
 
 // Returns the steps in the order that they were taken, beginning with the production `start`.

@@ -33,8 +33,7 @@ type Direction = incoming | outgoing
 // A label that some rule gives heirs of its own, or none for all the others, which go the same way.
 type Route = Str?
 
-// Which end of each wire is followed, and whether it's to all the nodes that inherit it or just
-// one.
+// Which end of each wire is followed, and whether to find all of its nodes or just one.
 data Pass { direction: Direction, finds_all: Bool }
 
 // The wires with one route that end at a placeholder. Its heirs share the bundle and don't copy it,
