@@ -80,6 +80,7 @@ A fragment, like the starting graph, is a list of parts: `:node(name, label)`, `
 | `Grammar.new(start, node_rules, edge_rules)` | Checks the rules. It fails with `BadRule` for a mistake such as a misspelled name, or with `NeverFinishes`, which lists every placeholder that can never finish. |
 | `grammar.smallest_size()` | The least budget that will do. |
 | `grammar.smallest_size_of(:node("Supplier"))` | The fewest nodes that a placeholder can turn into. |
+| `grammar.largest_size()`, `grammar.largest_size_of(:node("Supplier"))` | The most nodes: `:exactly(n)`, `:unlimited`, or `:too_large` if there's a limit that doesn't fit in an Int. |
 | `grammar.grow(budget, draw)` | Grows a `Graph`, or fails with `BudgetTooSmall`. `draw` returns any u64, and its failures pass through. Its low bits have to be random, as those of `random` are. The same numbers give the same graph. |
 | `graph.nodes`, `graph.edges` | The finished graph. An edge's `from` and `to` are positions in `nodes`. |
 | `graph.history` | Each replacement, in the order chosen: the `rule`, what it `replaced`, and that placeholder's `origin`. |

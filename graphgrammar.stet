@@ -7,6 +7,7 @@ part proofs/finishing, proofs/history
 
 import ./growth/assembly
 import ./growth/derivation { Room, Step }
+import ./growth/largest
 import ./growth/numbering { Numbers }
 import ./growth/plan { Plan, Unfinishable }
 import ./growth/sizes { Finish, Production, TooLarge }
@@ -25,6 +26,7 @@ pub type BadRule = rules.BadRule
 pub type Mistake = rules.Mistake
 pub type NeverFinishes = rules.NeverFinishes
 pub type BudgetTooSmall = derivation.BudgetTooSmall
+pub type Largest = largest.Largest
 
 pub type Graph = assembly.Graph
 pub type Node = assembly.Node
@@ -42,8 +44,10 @@ pub type Grammar {
   routed_labels: Set<Text>,
   numbers: Numbers,
   plan: Plan,
+  largest_sizes: List<Largest>,
 }
   claim 0 < @templates.size == @plan.productions.size and @plan.smallest.size == @numbers.size + 1
+  claim @largest_sizes.size == @plan.smallest.size
   claim template.are_of(@templates, @written) and template.are_sound(@templates)
   claim meaning.have_distinct_names(@written)
   claim numbering.is_of(@written, @numbers, @plan.productions)
@@ -83,7 +87,8 @@ pub fn Grammar.new(
   }
 
   proof all_can_finish(written, numbers, plan)
-  Grammar { written: proof_only(written), templates, routed_labels, numbers, plan }
+  largest_sizes = largest.largest_sizes(plan)
+  Grammar { written: proof_only(written), templates, routed_labels, numbers, plan, largest_sizes }
 }
 
 // The number of nodes in the smallest finished graph, which is the least budget that will do.
@@ -104,6 +109,22 @@ pub fn Grammar.smallest_size_of(self, placeholder: Placeholder) -> Size? {
 
   proof finish_is_true(@written, @numbers, @plan.productions, @plan.finishes, placeholder)
   @plan.smallest[try @numbers.get(placeholder)]
+}
+
+// The number of nodes in the largest finished graph, if there is a largest.
+pub fn Grammar.largest_size(self) -> Largest {
+  claim never panics
+
+  @largest_sizes[@numbers.size]
+}
+
+// The most nodes that a placeholder can turn into, or none if the grammar doesn't mention it. For
+// an edge, that doesn't count its two ends.
+pub fn Grammar.largest_size_of(self, placeholder: Placeholder) -> Largest? {
+  claim never panics
+  claim (result is not none) == meaning.mentions(@written, placeholder)
+
+  @largest_sizes[try @numbers.get(placeholder)]
 }
 
 // Grows a finished graph of at most `budget` nodes. `draw` supplies the random numbers, two for

@@ -1,0 +1,47 @@
+import graphgrammar { Grammar }
+import ./examples { chain, doublings, inns, odd_sizes, parts, rule, village }
+
+test "a village has a largest size, and so has each of its plots" {
+  expect village().largest_size() == :exactly(8)
+  expect village().largest_size_of(:node("P")) == :exactly(4)
+  expect village().largest_size_of(:edge("P")) is none
+}
+
+test "a loop that adds nodes has no limit, even if it takes idle steps" {
+  expect each(chain(), odd_sizes(), inns()).largest_size() == :unlimited
+  expect inns().largest_size_of(:edge("L")) == :unlimited
+}
+
+test "a loop that can't add nodes has a limit" {
+  rules = [
+    rule("again", "A", 0, ["B", "Nothing"]),
+    rule("back", "B", 0, ["A"]),
+    rule("small", "A", 1, []),
+    rule("large", "B", 5, []),
+    rule("split", "Nothing", 0, ["Nothing", "Nothing"]),
+    rule("vanish", "Nothing", 0, []),
+  ]
+
+  expect Grammar.new(parts(1, ["A"]), rules).largest_size() == :exactly(6)
+}
+
+test "a loop that the start never leads to doesn't count for it" {
+  grammar = Grammar.new(parts(2, []), [rule("stop", "S", 1, []), rule("more", "S", 1, ["S"])])
+  expect grammar.largest_size() == :exactly(2)
+  expect grammar.largest_size_of(:node("S")) == :unlimited
+}
+
+// The placeholder "n" has up to 2^n nodes, so the start has up to 2^63 - 1 besides its own.
+fn nested(nodes: Size, holes: [Text]) -> Grammar {
+  rules = [rule("none", "0", 0, []), rule("one", "0", 1, [])] + doublings(200)
+  chain_rules = [rule("stop", "S", 1, []), rule("more", "S", 1, ["S"])]
+  Grammar.new(parts(nodes, List.filled_by(63, n => "{n}") + holes), rules + chain_rules)
+}
+
+test "a size is exact while it fits in an Int, and is too large after that" {
+  expect nested(0, []).largest_size() == :exactly(Int.max_value())
+  expect nested(1, []).largest_size() == :too_large
+  expect nested(0, []).largest_size_of(:node("62")) == :exactly(1 << 62)
+  expect nested(0, []).largest_size_of(:node(each("63", "64", "128", "200"))) == :too_large
+  expect nested(0, ["200", "S"]).largest_size() == :unlimited
+}
