@@ -1,0 +1,50 @@
+import arrays
+
+type Small = Int where 0 <= it <= 20
+type Stride = Int where 1 <= it <= 4
+type Width = Int where 0 <= it <= 4
+
+fn extras_of(scale: Scale, numbers: [Int]) -> Extras {
+  var runs = Extras()
+  for number in numbers { runs = scale.union(runs, just(number)) }
+  runs
+}
+
+test "a gap is only kept if the target could fall into it" {
+  scale = Scale.new(Target { least: 50, most: 52 }, 1)
+  expect extras_of(scale, [0, 3, 7]) == [Run { first: 0, last: 3 }, Run { first: 7, last: 7 }]
+}
+
+test "a stride keeps evenly spaced numbers in one run" {
+  scale = Scale.new(Target { least: 50, most: 50 }, 2)
+  expect extras_of(scale, [4, 1, 0, 2]) == [Run { first: 0, last: 4 }, Run { first: 1, last: 1 }]
+}
+
+test "only the first number that reaches the target is kept" {
+  scale = Scale.new(Target { least: 5, most: 5 }, each(1, 2))
+  expect extras_of(scale, [30, 0, 10, 20]) == just(0) + just(10)
+}
+
+test "sums of sets meet the same targets as sums of plain numbers" (
+  lists: [List<Small>; 3],
+  least: Small,
+  width: Width,
+  stride: Stride,
+) {
+  [a, b, c] = arrays.map(lists, numbers => numbers.first_items(5).map(number => Int(number)))
+  totals = a.flat_map(x => b.flat_map(y => c.map(z => x + y + z)))
+  target = Target { least: 2 * least, most: 2 * least + width }
+  scale = Scale.new(target, stride)
+  two = scale.sum(extras_of(scale, a), extras_of(scale, b))
+  for spent in 0..=target.most {
+    left = Target { least: target.least - spent, most: target.most - spent }
+    expect scale.can_meet(left, two, extras_of(scale, c))
+      == totals.any(total => left.least <= total <= left.most)
+  }
+
+  if totals.any(total => target.least <= total <= target.most) { return }
+  three = scale.sum(two, extras_of(scale, c))
+  wide = totals.map(total => i128(total))
+  expect scale.nearest_below(three) == wide.filter(total => total < target.least).max()
+  expect scale.nearest_above(three) == wide.filter(total => total > target.most).min()
+}
