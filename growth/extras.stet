@@ -43,6 +43,18 @@ pub fn Scale.sum(self, a: Extras, b: Extras) -> Extras {
   @tidy(runs)
 }
 
+// Completes a set that's known to have each of its numbers plus some step, of at most `step_limit`.
+// A run that's long enough meets its own shifted copy, and so goes on forever.
+pub fn Scale.extend_long_runs(self, take runs: Extras, step_limit: i128) -> Extras {
+  for edit run in runs {
+    if run.last < @least and (run.last - run.first) / @stride >= step_limit {
+      run.last = @least + @remainder(@stride - @remainder(@least - run.last))
+    }
+  }
+
+  @tidy(runs)
+}
+
 // Whether the sum of two sets has a number in the target.
 pub fn Scale.can_meet(self, target: Target, a: Extras, b: Extras) -> Bool {
   a.any(x => b.any(y => @first_from(x.plus(y), target.least) is some(next) and next <= target.most))

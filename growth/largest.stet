@@ -14,13 +14,7 @@ const uncountable = i128(Int.max_value()) + 1
 pub fn largest_sizes(plan: Plan) -> List<Largest> {
   claim result.size == plan.smallest.size
 
-  leads = graph.Graph.of(plan.candidates, (edit successors, indexes) => {
-    for index in indexes {
-      for hole in plan.productions[index].holes { successors.add(hole) }
-    }
-  })
-
-  families = leads.strongly_connected_components()
+  families = plan.leads(plan.candidates).strongly_connected_components()
   var extras = List<i128?>()
   for family in 0..families.count { extras.push(most_extra(plan, families, family, extras)) }
 

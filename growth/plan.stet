@@ -121,6 +121,15 @@ pub fn Plan.smallest_with(self, index: Size) -> Int {
   @smallest[@productions[index].placeholder] + @costs[index].nodes
 }
 
+// Which placeholders each one leads to directly, by its `usable` productions.
+pub fn Plan.leads(self, usable: [List<Size>]) -> graph.Graph {
+  graph.Graph.of(usable, (edit successors, indexes) => {
+    for index in indexes {
+      for hole in @productions[index].holes { successors.add(hole) }
+    }
+  })
+}
+
 fn finish_all(found: [Finish?]) -> List<Finish> {
   claim if succeeds {
     result.size == found.size and every at, finish in result { found[at] == finish }
