@@ -3,6 +3,7 @@
 part proofs/derivation
 
 import ./plan { Cost, Plan, free, least_size, level_of, replacing, reserved }
+import ./shares { Shares, weight_of }
 
 // One of the holes in an earlier step's production.
 pub data Slot { step: Size, hole: Size }
@@ -21,11 +22,18 @@ BudgetTooSmall is Shown {
 // What's left to spend, once every open placeholder has had its smallest size reserved.
 pub data Room { nodes: Int, idle_steps: Int }
 
-type Opening { placeholder: Size, slot: Slot }
+pub data Opening { placeholder: Size, slot: Slot }
 
-// The productions for a placeholder that fit in some room, with the running total of their weights.
-// `needs` is the most that any of them costs. Room only shrinks, so it's right while that fits.
-type Menu { productions: List<Size>, totals: List<i128>, needs: Cost, room: ProofOnly<Room> }
+// A derivation that's under way.
+pub type Progress {
+  pub readonly steps: List<Step>,
+  pub readonly open: List<Opening>,
+  pub readonly room: Room,
+}
+
+// The productions for a placeholder that fit in some room. `needs` is the most that any of them
+// costs. Room only shrinks, so it's right while that fits.
+type Menu { shares: Shares, needs: Cost, room: ProofOnly<Room> }
 
 // Returns the steps in the order that they were taken, beginning with the production `start`.
 pub fn derive<E>(plan: Plan, start: Size, limits: Room, draw: fn() -> u64 fails E) -> List<Step> {
@@ -52,49 +60,134 @@ pub fn derive<E>(plan: Plan, start: Size, limits: Room, draw: fn() -> u64 fails 
     is_left(plan, spare, limits.idle_steps, choose.calls, offered)
   }
 
-  claim if succeeds { are_as_chosen(result, choose.calls) }
+  claim if succeeds { are_as_chosen(result, 1, choose.calls) }
+
+  Progress.new(plan, start, limits).finish(plan, proof_only(start), proof_only(limits.nodes), draw)
+}
+
+// Takes the first step, with the production `start`.
+pub fn Progress.new(plan: Plan, start: Size, limits: Room) -> Progress {
+  proved require start < plan.productions.size
+  proved require if limits.nodes >= 0 { limits.idle_steps >= 0 }
+
+  claim never panics
+  claim (fails BudgetTooSmall) == (limits.nodes < plan.smallest_with(start))
+  claim if succeeds {
+    result.is_sound(plan, start, limits.nodes)
+      and result.steps.size == 1
+      and idle_steps_taken(plan, result.steps) == 0
+      and result.room.nodes == limits.nodes - plan.smallest_with(start)
+      and result.room.idle_steps == limits.idle_steps
+  }
 
   needed = plan.smallest_with(start)
   if limits.nodes < needed { fail BudgetTooSmall { budget: limits.nodes, needed } }
 
-  var room = Room { ..limits, nodes: limits.nodes - needed }
-  var steps: List<Step> = [Step { production: start, fills: none }]
-  var open = openings(plan.productions[start].holes, 0)
-  var menus = Map<Size, Menu>()
+  steps: List<Step> = [Step { production: start, fills: none }]
+  open = openings(plan.productions[start].holes, 0)
   proof start_opens_its_holes(plan, steps, open)
-  while not open.is_empty() {
-    // Each node of the budget has been made, is reserved for an open placeholder, or is spare.
-    invariant 0 <= room.nodes <= limits.nodes - needed and room.idle_steps >= 0
-    invariant nodes_made(plan, steps) + nodes_reserved(plan, open) + room.nodes == limits.nodes
-    invariant idle_steps_taken(plan, steps) + room.idle_steps == limits.idle_steps
-    invariant is_left(plan, spare, limits.idle_steps, choose.calls, room)
-    invariant are_as_chosen(steps, choose.calls)
-    invariant is_under_way(plan, steps, open)
-    invariant are_kept(plan, menus, room)
-    invariant steps.size > 0 and steps[0].production == start
-    invariant every each in open { each.placeholder < plan.smallest.size }
-    decreases (room.nodes, room.idle_steps, work_left(plan, open))
+  Progress { steps, open, room: Room { ..limits, nodes: limits.nodes - needed } }
+}
 
-    spec open_before = open
-    spec steps_before = steps
+// Picks an open placeholder. Taking them in order would let the first one spend all the room.
+pub fn Progress.pick(self, number: u64) -> Size {
+  require @open.size > 0
 
-    // Taking them in order would let the first placeholder spend all the room.
-    pick = Int(draw() % u64(open.size))
-    opening = open.swap_remove(pick)
-    refresh(edit menus, plan, opening.placeholder, room)
-    production = choose(plan, opening.placeholder, room, menus[opening.placeholder], draw())
-    room.nodes -= plan.costs[production].nodes
-    room.idle_steps -= plan.costs[production].idle_steps
-    added = openings(plan.productions[production].holes, steps.size)
-    open.extend(added)
-    steps.push(Step { production, fills: opening.slot })
+  Int(number % u64(@open.size))
+}
 
-    proof step_moves_reserve(plan, open_before, pick, production, added)
-    proof step_fills_its_hole(plan, steps_before, open_before, pick, steps[steps.size - 1], added)
+// Replaces the open placeholder at `pick`. The last one takes its place in the list, and the
+// production's holes go at the end. An idle step beyond the allowance leaves that used up.
+pub fn Progress.replace(
+  edit self,
+  plan: Plan,
+  start: ProofOnly<Size>,
+  budget: ProofOnly<Int>,
+  pick: Size,
+  production: Size,
+) {
+  proved require @is_sound(plan, start, budget)
+  require pick < @open.size and production < plan.productions.size
+  require plan.productions[production].placeholder == @open[pick].placeholder
+  require plan.costs[production].nodes <= @room.nodes
+
+  spec cost = plan.costs[production]
+  claim never panics
+  claim @is_sound(plan, start, budget)
+  claim @steps == old @steps + [Step { production, fills: (old @open)[pick].slot }]
+  claim @room.nodes == old @room.nodes - cost.nodes
+  claim @room.idle_steps == max(old @room.idle_steps - cost.idle_steps, 0)
+  claim if cost == free { work_left(plan, @open) < work_left(plan, old @open) }
+
+  spec open_before = @open
+  spec steps_before = @steps
+
+  opening = @open.swap_remove(pick)
+  @room.nodes -= plan.costs[production].nodes
+  @room.idle_steps = max(@room.idle_steps - plan.costs[production].idle_steps, 0)
+  added = openings(plan.productions[production].holes, @steps.size)
+  @open.extend(added)
+  @steps.push(Step { production, fills: opening.slot })
+
+  proof step_moves_reserve(plan, open_before, pick, production, added)
+  proof step_fills_its_hole(plan, steps_before, open_before, pick, @steps[@steps.size - 1], added)
+}
+
+// Replaces all the placeholders that are left, by any productions that fit in the room.
+pub fn Progress.finish<E>(
+  take self,
+  plan: Plan,
+  start: ProofOnly<Size>,
+  budget: ProofOnly<Int>,
+  draw: fn() -> u64 fails E,
+) -> List<Step> {
+  proved require @is_sound(plan, start, budget)
+
+  spec taken = old @steps
+  spec spare = old @room
+  claim terminates
+  claim never panics
+  claim if succeeds { is_complete(plan, result) and result[0].production == start }
+  claim if succeeds { budget - spare.nodes <= nodes_made(plan, result) <= budget }
+  claim if succeeds {
+    idle_steps_taken(plan, result) <= idle_steps_taken(plan, taken) + spare.idle_steps
   }
 
-  proof complete_when_none_is_open(plan, steps, open)
-  steps
+  claim before choose(_, _, offered, _, _) {
+    is_left(plan, spare.nodes, spare.idle_steps, choose.calls, offered)
+  }
+
+  claim if succeeds { are_as_chosen(result, taken.size, choose.calls) }
+
+  var progress = self, menus = Map<Size, Menu>()
+  while not progress.open.is_empty() {
+    invariant progress.is_sound(plan, start, budget) and progress.room.nodes <= spare.nodes
+    invariant idle_steps_taken(plan, progress.steps) + progress.room.idle_steps
+      == idle_steps_taken(plan, taken) + spare.idle_steps
+    invariant is_left(plan, spare.nodes, spare.idle_steps, choose.calls, progress.room)
+    invariant are_as_chosen(progress.steps, taken.size, choose.calls)
+    invariant are_kept(plan, menus, progress.room)
+    decreases (progress.room.nodes, progress.room.idle_steps, work_left(plan, progress.open))
+
+    pick = progress.pick(draw())
+    placeholder = progress.open[pick].placeholder
+    refresh(edit menus, plan, placeholder, progress.room)
+    production = choose(plan, placeholder, progress.room, menus[placeholder], draw())
+    progress.replace(plan, start, budget, pick, production)
+  }
+
+  proof complete_when_none_is_open(plan, progress.steps, progress.open)
+  progress.steps
+}
+
+// Each node of the budget has been made, is reserved for an open placeholder, or is spare.
+pub spec fn Progress.is_sound(self, plan: Plan, start: Size, budget: Int) -> Bool {
+  @room.nodes >= 0
+    and @room.idle_steps >= 0
+    and nodes_made(plan, @steps) + nodes_reserved(plan, @open) + @room.nodes == budget
+    and is_under_way(plan, @steps, @open)
+    and @steps.first()?.production == start
+    and every each in @open { each.placeholder < plan.smallest.size }
 }
 
 fn openings(holes: [Size], step: Size) -> List<Opening> {
@@ -131,20 +224,15 @@ fn Menu.new(plan: Plan, placeholder: Size, room: Room) -> Menu {
 
   productions = plan.candidates[placeholder].filter(index => room.fits(plan.costs[index]))
   prove productions == fitting_before(plan, placeholder, room, plan.productions.size)
-  var totals = List<i128>(), total: i128 = 0, needs = free
+  var needs = free
   for at, index in productions {
-    invariant totals.size == at and total == weight_of(plan, productions[..at])
-    invariant 0 <= total <= at * u32.max_value()
-    invariant every done, each in totals { each == weight_of(plan, productions[..done + 1]) }
     invariant every done in productions[..at] { is_within_cost(plan, done, needs) }
 
-    total += plan.productions[index].weight
-    totals.push(total)
     needs.nodes = max(needs.nodes, plan.costs[index].nodes)
     needs.idle_steps = max(needs.idle_steps, plan.costs[index].idle_steps)
   }
 
-  Menu { productions, totals, needs, room: proof_only(room) }
+  Menu { shares: Shares.new(plan, productions), needs, room: proof_only(room) }
 }
 
 // Picks one of the productions that fit, in proportion to their weights.
@@ -159,10 +247,7 @@ fn choose(plan: Plan, placeholder: Size, room: Room, menu: Menu, number: u64) ->
   claim is_drawn(plan, placeholder, room, number, result)
 
   proof fitting_have_the_shares(plan, placeholder, room, plan.productions.size)
-  ticket = i128(number) % (menu.totals.last() else panic("a free production always fits"))
-  at = menu.totals.partition_point(total => total <= ticket)
-  prove ticket < menu.totals[at] and (at == 0 or menu.totals[at - 1] <= ticket)
-  menu.productions[at]
+  menu.shares.pick(number)
 }
 
 // No production is passed over if it can be finished: there's a number that chooses it. Beyond 2^32
@@ -241,10 +326,11 @@ spec fn is_left(
       == idle_steps - choices.sum(choice => cost_of(plan, choice.result).idle_steps)
 }
 
-// Whether the steps after the first use just the productions that were chosen, in that order.
-spec fn are_as_chosen(steps: [Step], choices: [CallOf<choose>]) -> Bool {
-  steps.size == choices.size + 1
-    and every at, choice in choices { choice.result == steps[at + 1].production }
+// Whether the steps from `first` on use just the productions that were chosen, in that order.
+spec fn are_as_chosen(steps: [Step], first: Int, choices: [CallOf<choose>]) -> Bool {
+  first >= 0
+    and steps.size == first + choices.size
+    and every at, choice in choices { choice.result == steps[first + at].production }
 }
 
 spec fn nodes_reserved(plan: Plan, open: [Opening]) -> Int {

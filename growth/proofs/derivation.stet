@@ -134,14 +134,9 @@ spec fn fitting_before(plan: Plan, placeholder: Size, room: Room, count: Int) ->
     .filter(index => plan.costs.get(index) is some(cost) and room.fits(cost))
 }
 
-spec fn weight_of(plan: Plan, indexes: [Int]) -> Int {
-  indexes.sum(index => plan.productions.get(index)?.weight else 0)
-}
-
 spec fn Menu.is_for(self, plan: Plan, placeholder: Size, room: Room) -> Bool {
-  @productions == fitting_before(plan, placeholder, room, plan.productions.size)
-    and @totals.size == @productions.size
-    and every at, total in @totals { total == weight_of(plan, @productions[..at + 1]) }
+  @shares.productions == fitting_before(plan, placeholder, room, plan.productions.size)
+    and @shares.are_by_weight(plan)
 }
 
 spec fn is_within_cost(plan: Plan, index: Int, most: Cost) -> Bool {
@@ -151,7 +146,7 @@ spec fn is_within_cost(plan: Plan, index: Int, most: Cost) -> Bool {
 }
 
 spec fn Menu.has_needs(self, plan: Plan) -> Bool {
-  every index in @productions { is_within_cost(plan, index, @needs) }
+  every index in @shares.productions { is_within_cost(plan, index, @needs) }
 }
 
 // Whether each menu was made for its placeholder, when there was at least this much room.
