@@ -6,7 +6,7 @@ pub type Shares { pub readonly productions: List<Size>, pub readonly totals: Lis
   claim @totals.size == @productions.size and every total in @totals { total > 0 }
 
 pub fn Shares.new(plan: Plan, take productions: List<Size>) -> Shares {
-  proved require every index in productions { index < plan.productions.size }
+  require every index in productions { index < plan.productions.size }
 
   claim never panics
   claim result.productions == old productions and result.are_by_weight(plan)
