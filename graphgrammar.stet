@@ -11,6 +11,7 @@ import ./growth/largest
 import ./growth/numbering { Numbers }
 import ./growth/plan { Plan, Unfinishable }
 import ./growth/sizes { Finish, Production, TooLarge }
+import ./growth/steering
 import ./growth/template { Template }
 import ./growth/wiring
 import ./meaning { Rule }
@@ -26,6 +27,9 @@ pub type BadRule = rules.BadRule
 pub type Mistake = rules.Mistake
 pub type NeverFinishes = rules.NeverFinishes
 pub type BudgetTooSmall = derivation.BudgetTooSmall
+pub type EmptyRange = steering.EmptyRange
+pub type NoSizeInRange = steering.NoSizeInRange
+pub type Count = steering.Count
 pub type Largest = largest.Largest
 
 pub type Graph = assembly.Graph
@@ -154,6 +158,23 @@ pub fn Grammar.grow<E>(
 
   limits = Room { nodes: budget, idle_steps: max_idle_steps else budget }
   steps = derivation.derive(@plan, 0, limits, draw)
+  proof steps_fit_templates(self, steps)
+  graph = assembly.assemble(@templates, @routed_labels, steps)
+  proof history_is_true(@written, @templates, steps, graph)
+  graph
+}
+
+// Like `grow`, but the graph also has at least `least_size` nodes. Equal numbers ask for an exact
+// size. A range that can't be met is refused before any number is drawn.
+pub fn Grammar.grow_between<E>(
+  self,
+  least_size: Int,
+  budget: Int,
+  draw: fn() -> u64 fails E,
+  max_idle_steps: Size? = none,
+) -> Graph fails BudgetTooSmall | EmptyRange | NoSizeInRange | E {
+  limits = Room { nodes: budget, idle_steps: max_idle_steps else budget }
+  steps = steering.derive_between(@plan, 0, @largest_size(), least_size, limits, draw)
   proof steps_fit_templates(self, steps)
   graph = assembly.assemble(@templates, @routed_labels, steps)
   proof history_is_true(@written, @templates, steps, graph)

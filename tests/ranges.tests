@@ -1,0 +1,113 @@
+// Grows small grammars within a range, and checks the refusals.
+import graphgrammar { BudgetTooSmall, EmptyRange, Grammar, Graph, NoSizeInRange }
+import random
+import ./examples { chain, doublings, odd_sizes, parts, rule, village }
+
+const huge = 1_000_000_000_000_000
+
+fn rules_in(grown: Graph) -> Text { grown.history.map(step => step.rule).join(" ") }
+
+fn seeded(grammar: Grammar, least_size: Int, budget: Int, seed: Int) -> Graph {
+  var rng = random.new(seed)
+  grammar.grow_between(least_size, budget, () => rng.next())
+}
+
+test "a chain of exactly five has no choice, and still draws ten numbers" (numbers: [u64; 10]) {
+  var drawn = 0
+  grown = chain().grow_between(5, 5, () => {
+    drawn += 1
+    numbers[drawn - 1]
+  })
+
+  expect grown.nodes.size == 5 and rules_in(grown) == "more more more more stop" and drawn == 10
+}
+
+test "the numbers can reach both ends of a range" {
+  expect chain().grow_between(3, 6, () => 0).nodes.size == 3
+  expect chain().grow_between(3, 6, () => 1).nodes.size == 6
+  expect chain().grow_between(3, Int.max_value(), () => 0).nodes.size == 3
+}
+
+test "a grammar of odd sizes finds the one in its range" (seed: Int) {
+  expect seeded(odd_sizes(), 4, 6, seed).nodes.size == 5
+  expect seeded(odd_sizes(), 999, 1000, seed).nodes.size == 999
+}
+
+test "a village of six is two houses" (seed: Int) {
+  expect rules_in(seeded(village(), 6, 6, seed)) == "house house"
+}
+
+test "the rules that can make a village of five share the numbers by weight" (others: [u64; 3]) {
+  for second, expected in ["hut hall", "hall hut", "hall hut", "hut hall"] {
+    var drawn = 0
+    numbers = [others[0], u64(second), others[1], others[2]]
+    grown = village().grow_between(5, 5, () => {
+      drawn += 1
+      numbers[drawn - 1]
+    })
+
+    expect rules_in(grown) == expected
+  }
+}
+
+data NumberDrawn {}
+
+fn attempt(grammar: Grammar, least_size: Int, budget: Int) -> Graph {
+  grammar.grow_between(least_size, budget, () => fail NumberDrawn {})
+}
+
+test "a range in a gap is refused with the sizes on each side" {
+  expect attempt(odd_sizes(), 4, 4) fails NoSizeInRange { below: 3, above: some(:exactly(5)), .. }
+  expect attempt(village(), 3, 3) fails NoSizeInRange { below: 2, above: some(:exactly(4)), .. }
+  expect attempt(odd_sizes(), huge, huge) fails NoSizeInRange {
+    below: 999_999_999_999_999,
+    above: some(:exactly(1_000_000_000_000_001)),
+    ..,
+  }
+
+  expect attempt(odd_sizes(), huge, huge + 1) fails NumberDrawn {}
+}
+
+test "a range above the largest size is refused with none above" {
+  (least_size, budget) = each((9, 20), (huge, huge), (9, Int.max_value()))
+  expect attempt(village(), least_size, budget) fails NoSizeInRange { below: 8, above: none, .. }
+}
+
+test "a small budget is refused first, and then an empty range" {
+  expect attempt(village(), 5, 1) fails BudgetTooSmall { budget: 1, needed: 2 }
+  expect attempt(village(), Int.max_value(), Int.min_value()) fails BudgetTooSmall { needed: 2, .. }
+  expect attempt(village(), 7, 6) fails EmptyRange { least_size: 7, budget: 6 }
+  expect attempt(village(), 30, 20) fails EmptyRange { least_size: 30, budget: 20 }
+}
+
+// Its sizes are the multiples of 2^56.
+fn giant_steps() -> Grammar {
+  line = [rule("stop", "S", 0, []), rule("more", "S", 0, ["56", "S"])]
+  Grammar.new(parts(0, ["S"]), line + [rule("one", "0", 1, [])] + doublings(56))
+}
+
+test "the nearest size above may be far away, or too large to count" {
+  expect attempt(giant_steps(), 1, 1000) fails NoSizeInRange {
+    below: 0,
+    above: some(:exactly(0x100_0000_0000_0000)),
+    ..,
+  }
+
+  expect attempt(
+    giant_steps(),
+    Int.max_value() - each(0, 99),
+    Int.max_value(),
+  ) fails NoSizeInRange { below: 0x7f00_0000_0000_0000, above: some(:too_large), .. }
+}
+
+test "a refusal says what's wrong" {
+  expect "{EmptyRange { least_size: 7, budget: 6 }}"
+    == "the least size is 7, which is above the budget of 6"
+
+  refusal = NoSizeInRange { least_size: 9, budget: 20, below: 8, above: none }
+  start = "no graph has a size from 9 to 20: the nearest below is 8, and"
+  expect "{refusal}" == "{start} there's none above"
+  expect "{NoSizeInRange { ..refusal, above: :exactly(21) }}" == "{start} the nearest above is 21"
+  expect "{NoSizeInRange { ..refusal, above: :too_large }}"
+    == "{start} the nearest above is too large to count"
+}
