@@ -4,6 +4,7 @@ import ./derivation { BudgetTooSmall, Progress, Room, Step, is_complete, nodes_m
 import ./extras { Target }
 import ./largest { Largest }
 import ./outlook { Outlook }
+import ./overdraft { Overdraft }
 import ./plan { Plan }
 import ./reach { Reach }
 
@@ -34,6 +35,12 @@ NoSizeInRange is Shown {
   }
 }
 
+// `outlook` counts on any number of idle steps. `after_idle` is made when the allowance is used up.
+type Guide { start: Size, outlook: Outlook, after_idle: AfterIdle? = none }
+
+// `outlook` counts on no idle steps. The overdraft is used until that can meet the target.
+type AfterIdle { outlook: Outlook, overdraft: Overdraft }
+
 // Like `derive`, with at least `least_size` nodes. `largest` is the most that `start` can make.
 pub fn derive_between<E>(
   plan: Plan,
@@ -54,19 +61,52 @@ pub fn derive_between<E>(
   }
 
   if target_of(progress, least_size, budget) is some(whole) {
-    var outlook = Outlook.new(Reach.new(plan, start, whole, :allowed), progress.open)
+    outlook = Outlook.new(Reach.new(plan, start, whole, :allowed), progress.open)
     if not outlook.can_meet(whole) {
       fail refusal(outlook, least_size, budget, plan.smallest_with(start))
     }
 
+    var guide = Guide { start, outlook }
     while target_of(progress, least_size, budget) is some(target) {
       pick = progress.pick(draw())
-      production = outlook.choose(plan, pick, progress.open[pick].placeholder, target, draw())
+      production = guide.choose(plan, progress, pick, target, draw())
       progress.replace(plan, proof_only(start), proof_only(budget), pick, production)
     }
   }
 
   progress.finish(plan, proof_only(start), proof_only(budget), draw)
+}
+
+fn Guide.choose(
+  edit self,
+  plan: Plan,
+  progress: Progress,
+  pick: Size,
+  target: Target,
+  number: u64,
+) -> Size {
+  placeholder = progress.open[pick].placeholder
+  if progress.room.idle_steps > 0 {
+    return @outlook.choose(plan, pick, placeholder, target, number)
+  }
+
+  if @after_idle is none {
+    @after_idle = AfterIdle {
+      outlook: Outlook.new(Reach.new(plan, @start, target, :forbidden), progress.open),
+      overdraft: Overdraft.new(progress.open.size),
+    }
+  }
+
+  // Once the target can be met without idle steps it stays so, and the rest needn't be kept up.
+  edit after = @after_idle else panic("it was just made")
+  if after.outlook.can_meet(target) {
+    return after.outlook.choose(plan, pick, placeholder, target, number)
+  }
+
+  production = after.overdraft.choose(plan, edit @outlook, pick, placeholder, target, number)
+  after.outlook.open.swap_remove(pick)
+  after.outlook.add_holes(plan, production)
+  production
 }
 
 // The extra nodes that are still wanted, or none once the least size is certain.
