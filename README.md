@@ -65,7 +65,7 @@ Mine 5 -ship-> Port 4
 Port 4 -truck-> Factory 3
 ```
 
-demo/main.stet grows a quest with branches, locks and keys, and prints its outline and history. Build it with `stet build demo/main.stet -o tmp/demo`, and run `tmp/demo 7 12` for seed 7 and a budget of 12.
+demo/main.stet grows a quest with branches, locks and keys, and prints its outline and history. Build it with `stet build demo/main.stet -o tmp/demo`, and run `tmp/demo 7 12` for seed 7 and a budget of 12, or `tmp/demo 7 100 80` for a least size of 80 too.
 
 ## Writing rules
 A fragment, like the starting graph, is a list of parts: `:node(name, label)`, `:edge(source, label, target)`, and `:placeholder_node` and `:placeholder_edge` with the same fields. Names are local to the fragment. A placeholder's label says which rules can replace it.

@@ -1,4 +1,5 @@
-// Grows a quest, and prints its outline and its history. The arguments are a seed and a budget.
+// Grows a quest, and prints its outline and its history. The arguments are a seed, a budget and,
+// if you like, a least size.
 import graph
 import graphgrammar { Edge, EdgeRule, Grammar, Graph, NodeRule, Part }
 import random
@@ -123,32 +124,39 @@ fn print_outline(quest: Graph) {
   }
 }
 
-fn print_history(quest: Graph, parent: Size?, indent: Str) {
-  for at, step in quest.history {
-    if step.origin.step != parent { continue }
-    Console.print("{indent}{step.replaced}: {step.rule}")
+// A large quest is many thousands of levels deep, so levels beyond this one are numbered instead.
+const deepest_indent = 100
 
-    // allow(may-not-terminate): a step's children come later in the history than it does.
-    print_history(quest, at, "{indent}  ")
+fn print_history(quest: Graph) {
+  var children = List.filled(quest.history.size, List<Size>()), waiting = List<(Size, Int)>()
+  for at, step in reverse quest.history {
+    if step.origin.step is some(parent) { children[parent].push(at) } else { waiting.push((at, 1)) }
+  }
+
+  while waiting.pop() is some((at, level)) {
+    indent = if level <= deepest_indent { "  ".repeat(level) } else { "level {level}: " }
+    Console.print("{indent}{quest.history[at].replaced}: {quest.history[at].rule}")
+    for child in children[at] { waiting.push((child, level + 1)) }
   }
 }
 
 fn main() -> u8 {
   numbers = Env.args().map(arg => arg.to_int())
-  (seed, budget) = match numbers {
-    [] => (7, 12)
-    [some(first), some(second)] => (first, second)
+  (seed, budget, least_size) = match numbers {
+    [] => (7, 12, 0)
+    [some(first), some(second)] => (first, second, 0)
+    [some(first), some(second), some(third)] => (first, second, third)
     else => {
-      Log.line("usage: demo [SEED BUDGET]")
+      Log.line("usage: demo [SEED BUDGET [LEAST_SIZE]]")
       return 2
     }
   }
 
   var rng = random.new(seed)
-  quest = quests().grow(budget, () => rng.next())
+  quest = quests().grow_between(least_size, budget, () => rng.next())
   Console.print("Outline")
   print_outline(quest)
   Console.print("\nHistory")
-  print_history(quest, none, "  ")
+  print_history(quest)
   0
 }

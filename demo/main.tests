@@ -10,3 +10,28 @@ test "a quest runs from the rumor to the crown, and keys only unlock doors" (see
     if edge.label == "unlocks" { expect quest.nodes[edge.to].label.starts_with("Open the") }
   }
 }
+
+test "a least size up to the smallest changes nothing" {
+  var first = random.new(7), second = random.new(7)
+  quest = quests().grow_between(each(Int.min_value(), -1, 0, 3), 12, () => first.next())
+  expect quest == quests().grow(12, () => second.next())
+
+  // This is what seed 7 gave before there was a least size.
+  expect quest.history.map(step => step.rule).join(", ")
+    == "lock and key, ambush, direct, direct, detour, direct, two ways, lock and key, ferry, "
+      + "free the prisoner, open the crypt, answer the sphinx"
+}
+
+fn sizes_between(least_size: Int, budget: Int) -> List<Size> {
+  grammar = quests()
+  List.filled_by(200, seed => {
+    var rng = random.new(seed)
+    grammar.grow_between(least_size, budget, () => rng.next()).nodes.size
+  })
+}
+
+test "a quest has a size in its range" {
+  expect sizes_between(30, 30).all(size => size == 30)
+  sizes = sizes_between(80, 100)
+  expect sizes.all(size => 80 <= size <= 100) and Set.of(sizes).size > 1
+}
