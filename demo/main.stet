@@ -93,7 +93,7 @@ fn scene(replaces: Str, label: Str) -> NodeRule {
   }
 }
 
-fn quests() -> Grammar {
+pub fn quests() -> Grammar {
   start: List<Part> = [
     :node("call", "Hear the rumor"),
     :placeholder_node("task", "Task"),

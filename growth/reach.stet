@@ -12,8 +12,8 @@ pub type Reach {
   pub readonly extras: List<Extras>,
 }
 
-// Sets of this many runs are cheap enough that no other stride is worth a try.
-const few_runs = 8
+// A stride up to this costs little, and keeps the sum of many open placeholders in a few runs.
+const cheap_stride = 8
 
 pub fn Reach.new(plan: Plan, start: Size, target: Target, idle_steps: IdleSteps) -> Reach {
   // allow(slow-guard): it checks a list of one.
@@ -24,13 +24,15 @@ pub fn Reach.new(plan: Plan, start: Size, target: Target, idle_steps: IdleSteps)
     })
   })
 
-  // A stride of n splits the plainest set into n runs, so it's only tried once a set has more.
+  // A stride of n splits the plainest set into n runs, so a dear one waits until a set has more.
   families = families_of(plan, usable)
   strides = strides_for(families, target)
   for at, stride in strides {
+    max_runs = strides.get(at + 1)
+    if max_runs is some(next) and next <= cheap_stride { continue }
+
     scale = Scale.new(target, stride)
     var reach = Reach { scale, usable, extras: List.filled(usable.size, Extras()) }
-    max_runs = strides.get(at + 1).map(next => max(next, few_runs))
     if families.all(family => reach.settle(plan, family, max_runs)) { return reach }
   }
 
@@ -39,8 +41,16 @@ pub fn Reach.new(plan: Plan, start: Size, target: Target, idle_steps: IdleSteps)
 
 // The extra nodes that a placeholder can make if this production replaces it.
 pub fn Reach.with_production(self, plan: Plan, index: Size) -> Extras {
+  @with_few_runs(plan, index, none) else panic("its runs have no limit")
+}
+
+fn Reach.with_few_runs(self, plan: Plan, index: Size, max_runs: Int?) -> Extras? {
   var total = just(plan.costs[index].nodes)
-  for hole in plan.productions[index].holes { total = @scale.sum(total, @extras[hole]) }
+  for hole in plan.productions[index].holes {
+    total = @scale.sum(total, @extras[hole])
+    if max_runs is some(limit) and total.size > limit { return none }
+  }
+
   total
 }
 
@@ -49,7 +59,11 @@ fn Reach.settle(edit self, plan: Plan, family: Family, max_runs: Int?) -> Bool {
   loop {
     var has_grown = false
     for member in family.members {
-      made = @usable[member].flat_map(index => @with_production(plan, index))
+      var made = Extras()
+      for index in @usable[member] {
+        made.append(@with_few_runs(plan, index, max_runs) else return false)
+      }
+
       var next = @scale.union(@extras[member], made)
       if family.period > 0 { next = @scale.extend_long_runs(next, family.step_limit) }
       if max_runs is some(limit) and next.size > limit { return false }
