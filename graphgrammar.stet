@@ -173,6 +173,15 @@ pub fn Grammar.grow_between<E>(
   draw: fn() -> u64 fails E,
   max_idle_steps: Size? = none,
 ) -> Graph fails BudgetTooSmall | EmptyRange | NoSizeInRange | E {
+  claim (fails BudgetTooSmall) == (budget < @smallest_size())
+  claim (fails EmptyRange) == (@smallest_size() <= budget < least_size)
+  claim if fails NoSizeInRange(_) { @smallest_size() < least_size <= budget }
+  claim if succeeds { least_size <= result.nodes.size <= budget }
+  claim if succeeds { meaning.leaves_no_placeholder(@written, result) }
+  claim if succeeds { meaning.replaces_nothing_twice(result) }
+  claim if succeeds { meaning.replacements_are_as_written(@written, result) }
+  claim if succeeds { meaning.nodes_are_as_written(@written, result) }
+
   limits = Room { nodes: budget, idle_steps: max_idle_steps else budget }
   steps = steering.derive_between(@plan, 0, @largest_size(), least_size, limits, draw)
   proof steps_fit_templates(self, steps)

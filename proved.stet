@@ -1,5 +1,5 @@
 // This file is only here for its proofs, and the package's users can't import it.
-import ./graphgrammar { Grammar, Graph }
+import ./graphgrammar { BudgetTooSmall, EmptyRange, Grammar, Graph, NoSizeInRange }
 
 pub data OutOfNumbers {}
 
@@ -12,6 +12,25 @@ pub fn grow_from(grammar: Grammar, budget: Int, numbers: [u64], max_idle_steps: 
 
   var used = 0
   grammar.grow(budget, () => {
+    number = numbers.get(used) else fail OutOfNumbers {}
+    used += 1
+    number
+  }, max_idle_steps)
+}
+
+// The same for `grow_between`.
+pub fn grow_between_from(
+  grammar: Grammar,
+  least_size: Int,
+  budget: Int,
+  numbers: [u64],
+  max_idle_steps: Size?,
+) -> Graph {
+  claim if succeeds { least_size <= result.nodes.size <= budget }
+  claim if least_size <= grammar.smallest_size() <= budget { succeeds or fails OutOfNumbers }
+
+  var used = 0
+  grammar.grow_between(least_size, budget, () => {
     number = numbers.get(used) else fail OutOfNumbers {}
     used += 1
     number

@@ -53,14 +53,25 @@ pub fn derive_between<E>(
   require start < plan.productions.size
   require if limits.nodes >= 0 { limits.idle_steps >= 0 }
 
+  spec smallest = plan.smallest_with(start)
+  claim (fails BudgetTooSmall) == (limits.nodes < smallest)
+  claim (fails EmptyRange) == (smallest <= limits.nodes < least_size)
+  claim if fails NoSizeInRange(_) { smallest < least_size <= limits.nodes }
+  claim if succeeds {
+    max(smallest, least_size) <= nodes_made(plan, result) <= limits.nodes
+  }
+
+  claim if succeeds { is_complete(plan, result) and result[0].production == start }
+
   budget = limits.nodes
   var progress = Progress.new(plan, start, limits)
   if least_size > budget { fail EmptyRange { least_size, budget } }
-  if largest is :exactly(below) and below < least_size {
-    fail NoSizeInRange { least_size, budget, below, above: none }
-  }
 
   if target_of(progress, least_size, budget) is some(whole) {
+    if largest is :exactly(below) and below < least_size {
+      fail NoSizeInRange { least_size, budget, below, above: none }
+    }
+
     outlook = Outlook.new(Reach.new(plan, start, whole, :allowed), progress.open)
     if not outlook.can_meet(whole) {
       fail refusal(outlook, least_size, budget, plan.smallest_with(start))
@@ -68,6 +79,8 @@ pub fn derive_between<E>(
 
     var guide = Guide { start, outlook }
     while target_of(progress, least_size, budget) is some(target) {
+      invariant progress.is_sound(plan, start, budget) and progress.room.nodes <= budget - smallest
+
       pick = progress.pick(draw())
       production = guide.choose(plan, progress, pick, target, draw())
       progress.replace(plan, proof_only(start), proof_only(budget), pick, production)

@@ -171,7 +171,11 @@ fn check_growth(seed: Int, spare: Size) -> Graph {
   budget = grammar.smallest_size() + spare
   grown = grammar.grow(budget, () => rng.next())
   expect grammar.smallest_size() <= grown.nodes.size <= budget
+  check_replay(rules, grown)
+  grown
+}
 
+fn check_replay(rules: Rules, grown: Graph) {
   sketch = replayed(rules, grown)
   dots = grown.nodes.map(node => Dot { origin: node.origin, label: node.label, is_open: false })
   lines = grown.edges.map(edge => {
@@ -183,7 +187,6 @@ fn check_growth(seed: Int, spare: Size) -> Graph {
   expect lines.size == sketch.lines.size and Set.of(lines) == Set.of(sketch.lines)
   expect grown.nodes.map(node => rank(node.origin)).is_sorted()
   expect grown.edges.map(edge => rank(edge.origin)).is_sorted()
-  grown
 }
 
 // Things are listed in the order that they were made, with the starting graph's first.
@@ -193,6 +196,30 @@ type Spare = Int where 0 <= it <= 40
 
 test "repeating the history by hand gives the same finished graph" (seed: Int, spare: Spare) {
   _ = check_growth(seed, spare)
+}
+
+test "a size that can be grown can be asked for, and its history is true" (
+  seed: Int,
+  spare: Spare,
+) {
+  size = check_growth(seed, spare).nodes.size
+  var rng = random.new(seed)
+  rules = random_rules(edit rng)
+  grammar = Grammar.new(rules.start, rules.nodes, rules.edges)
+  grown = grammar.grow_between(size, size, () => rng.next(), max_idle_steps: spare % 3)
+  expect grown.nodes.size == size
+  check_replay(rules, grown)
+}
+
+test "a least size up to the smallest gives the same graph as none" (seed: Int, spare: Spare) {
+  var rng = random.new(seed)
+  rules = random_rules(edit rng)
+  grammar = Grammar.new(rules.start, rules.nodes, rules.edges)
+  smallest = grammar.smallest_size()
+  idle_steps = each(none, Size.of(0))
+  var again = copy rng
+  expect grammar.grow_between(smallest - each(0, 1), smallest + spare, () => rng.next(), idle_steps)
+    == grammar.grow(smallest + spare, () => again.next(), idle_steps)
 }
 
 test "the random grammars grow graphs that are worth comparing" {
