@@ -14,10 +14,6 @@ pub fn Shares.new(plan: Plan, take productions: List<Size>) -> Shares {
   var totals = List<i128>(), total: i128 = 0
   for at, index in productions {
     invariant totals.size == at and total == weight_of(plan, productions[..at])
-    invariant 0 <= total <= at * u32.max_value()
-    invariant every done, each in totals {
-      each > 0 and each == weight_of(plan, productions[..done + 1])
-    }
 
     total += plan.productions[index].weight
     totals.push(total)

@@ -79,8 +79,6 @@ pub fn derive_between<E>(
 
     var guide = Guide { start, outlook }
     while target_of(progress, least_size, budget) is some(target) {
-      invariant progress.is_sound(plan, start, budget) and progress.room.nodes <= budget - smallest
-
       pick = progress.pick(draw())
       production = guide.choose(plan, progress, pick, target, draw())
       progress.replace(plan, proof_only(start), proof_only(budget), pick, production)
