@@ -1,5 +1,3 @@
-import arrays
-
 type Small = Int where 0 <= it <= 20
 type Stride = Int where 1 <= it <= 4
 type Width = Int where 0 <= it <= 4
@@ -31,7 +29,8 @@ test "sums of sets meet the same targets as sums of plain numbers" (
   width: Width,
   stride: Stride,
 ) {
-  [a, b, c] = arrays.map(lists, numbers => numbers.first_items(5).map(number => Int(number)))
+  short = lists.map(numbers => numbers.first_items(5).map(number => Int(number)))
+  (a, b, c) = (short[0], short[1], short[2])
   totals = a.flat_map(x => b.flat_map(y => c.map(z => x + y + z)))
   target = Target { least: 2 * least, most: 2 * least + width }
   scale = Scale.new(target, stride)
