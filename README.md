@@ -1,6 +1,6 @@
 # graphgrammar
 
-Grows labeled, directed graphs in a style of your own, such as quest outlines, workflows or supply chains. You write rules that replace a placeholder node or edge with a small fragment. The package applies them with your random numbers, always leaving room to finish within your node budget, and returns the finished graph with the history of what grew from what.
+Grows labeled, directed graphs in a style of your own, such as quest outlines, workflows or supply chains. You write rules that replace a placeholder node or edge with a small fragment. The package applies them with your random numbers, always leaving room to finish within your node budget, and at or above a least size if you give one. It returns the finished graph with the history of what grew from what.
 
 Add it to a project with `stet add PATH_TO_THIS_FOLDER local/graphgrammar`.
 
@@ -72,7 +72,7 @@ A fragment, like the starting graph, is a list of parts: `:node(name, label)`, `
 
 - **A `NodeRule`** says which of its nodes inherit the placeholder's `incoming` and `outgoing` edges. Each of those heirs gets a copy, and an empty list drops the edge. To treat one label differently, add `by_label: [:incoming("unlocks", ["door"])]`.
 - **An `EdgeRule`** calls the two ends of the placeholder `"from"` and `"to"`. An edge counts as replaced before the nodes at its ends, even if the history lists it later, so their heirs inherit the finished edges that it grew into.
-- **A `weight`** is 1 unless you give one. Of the rules that leave room to finish, each is chosen in proportion to its weight. The budget is a ceiling and not a target, so for larger graphs give more weight to the rules that have placeholders.
+- **A `weight`** is 1 unless you give one. Of the rules that leave room to finish, each is chosen in proportion to its weight. The budget is a ceiling and not a target, so for larger graphs give a least size, or more weight to the rules that have placeholders.
 
 ## The calls
 | Call | What it does |
@@ -82,15 +82,40 @@ A fragment, like the starting graph, is a list of parts: `:node(name, label)`, `
 | `grammar.smallest_size_of(:node("Supplier"))` | The fewest nodes that a placeholder can turn into. |
 | `grammar.largest_size()`, `grammar.largest_size_of(:node("Supplier"))` | The most nodes: `:exactly(n)`, `:unlimited`, or `:too_large` if there's a limit that doesn't fit in an Int. |
 | `grammar.grow(budget, draw)` | Grows a `Graph`, or fails with `BudgetTooSmall`. `draw` returns any u64, and its failures pass through. Its low bits have to be random, as those of `random` are. The same numbers give the same graph. |
+| `grammar.grow_between(least_size, budget, draw)` | The same, with at least `least_size` nodes. Equal numbers ask for an exact size. |
 | `graph.nodes`, `graph.edges` | The finished graph. An edge's `from` and `to` are positions in `nodes`. |
 | `graph.history` | Each replacement, in the order chosen: the `rule`, what it `replaced`, and that placeholder's `origin`. |
 | `graph.lineage(node.origin)` | The positions in the history of the replacements that led to a node or an edge. |
 
 An `origin` has the `step` of the history that made something (none for the starting graph), and its position in that fragment as `part`.
 
-Some rules add no nodes and could be used forever, such as one that splits a link into two links. Such *idle steps* are limited separately, to the same number as the budget, unless you pass `max_idle_steps` to `grow`.
+Some rules add no nodes and could be used forever, such as one that splits a link into two links. Such *idle steps* are limited separately, to the same number as the budget, unless you pass `max_idle_steps` to `grow` or `grow_between`.
 
 Edges have no budget, and several heirs multiply them, so 300 nodes can have millions. A graph of a million nodes and edges takes a second or two and up to 800 MB. Each label that has heirs of its own in `by_label` can add work at each replacement that hands it on, so hundreds of those on one long line of heirs are slow.
+
+## Growing within a range
+`grow_between(80, 100, draw)` gives a graph of 80 to 100 nodes whenever your rules can make one. A rule fits only if everything remaining can still be finished inside that range, and those that fit share the numbers by weight. Sizes aren't spread evenly: rules that tend to stop early will end near the least size. With a least size no greater than `smallest_size()`, you get the same graph as from `grow`.
+
+It refuses before it draws a number, with the first of these that applies:
+1. `BudgetTooSmall`, as for `grow`.
+2. `EmptyRange`, if the least size is above the budget.
+3. `NoSizeInRange`, if no graph has such a size. `below` is the nearest possible size below. `above` is the nearest above, as `:exactly(n)`, or `:too_large` if it doesn't fit in an Int, or none if there isn't one.
+
+**Idle steps** count toward which sizes are possible, so their allowance never causes a refusal or a short graph. While any remain, no rule that fits is passed over. Once they're used up:
+- If the range can be reached without another, a rule only fits if it isn't idle and that stays true.
+- If it can't, a placeholder still takes a rule that isn't idle, when one fits. When none does, it takes a shortest line of replacements to a rule that adds a node beyond the smallest size, and the other placeholders leave room for that. If several rules would do, they share the numbers by weight. Each such line brings the least size nearer, so growth ends. This stops as soon as the range can be reached without idle steps, but it doesn't always take the fewest possible.
+
+**What a range costs** depends on the gaps among the possible sizes that are wide enough to hold it. With g such gaps, each replacement takes work in proportion to g squared, until the least size is certain. There are at most `least_size / (budget - least_size + 1)`, so a wide range is cheap. Gaps that repeat every n sizes usually count as at most n.
+
+| Rules | Range | Time |
+|-|-|-|
+| The demo's quest | exactly 1,000 | 2 ms |
+| The demo's quest | 900,000 to 1,000,000, or exactly 1,000,000 | 1 to 2 s |
+| A tree whose sizes are all odd, and one optional node | exactly 1,000,000 | 1 s |
+| Branching loops that add 13 or 15 nodes, and leave dozens of gaps | exactly 10,000 | 1 to 3 s |
+| 40 optional parts, with unrelated sizes of up to 5,000 | exactly 50,000 | 10 s |
+
+The last kind is the subset sum problem, and with larger parts it can take more time and memory than you have. A range above the largest size is refused at once. Any other call first works out the possible sizes. That's usually instant even at 10^15, but if a loop has both small and huge rules, it takes a pass over its rules for each node of the huge ones, up to the least size.
 
 ## What's proved, and what's tested
 The claims on `Grammar` are about the rules as you wrote them, and meaning.stet defines their terms.
@@ -106,13 +131,22 @@ The claims on `Grammar` are about the rules as you wrote them, and meaning.stet 
 - Each node of the graph was written as a finished node, with that label, where its `origin` says.
 - Every origin in a graph is the starting graph or a step of its history. For any such origin, `lineage` returns just the chain of replacements that led to it.
 
-**Proved of each choice of a rule:**
+**Proved of `grow_between`,** for the calls that return:
+- A graph's size is in its range. All that's said above of edges, placeholders, nodes and the history holds for it too.
+- It gives `BudgetTooSmall` and `EmptyRange` in just the cases described, and never gives `NoSizeInRange` unless the least size is above the smallest.
+
+Until the least size is certain, each step is checked, with a panic if it would overspend the budget or if no placeholder is left to grow. The proof of the size rests on that check.
+
+**Proved of each choice of a rule by `grow`:**
 - It's offered all that the earlier choices left of your budget and your idle steps, and takes no more than that. The rule that it chooses is the one that's used.
 - The rules that fit share the numbers exactly by their weights, modulo the total weight, so each has a number that chooses it (with up to 2^32 rules). That the number is the one you supplied is only tested.
 
 **Checked each time a grammar is built,** with a panic if it fails: every placeholder has a rule that leads toward its smallest size and isn't counted as idle. The proof that growth never gets stuck rests on this check.
 
 **Only tested:**
+- That `grow_between` ends without a panic, and refuses a range only if it holds no size, before drawing and with the right nearest sizes. The same goes for which rules it chooses, and its use of idle steps. Each choice and refusal for random grammars is compared with a plain model.
+- That a least size up to the smallest gives the same graph as `grow`.
+- The largest sizes, against a plain search.
 - The edges, with their labels and the heirs that get them, and that each written node appears just once. The histories of random grammars are repeated on a plain model.
 - The order of nodes and edges, and which open placeholder a number picks.
 - That a rule is only counted as idle if it could be repeated forever.
