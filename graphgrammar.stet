@@ -73,8 +73,26 @@ pub fn Grammar.new(
   templates = template.of_all(start, node_rules, edge_rules)
   check_rule_names(templates)
   routed_labels = routed_labels_of(templates)
+  Grammar.of_templates(templates, routed_labels, proof_only(written))
+}
 
-  (numbers, productions) = numbering.number(templates, proof_only(written))
+// Works out the sizes for rules whose names and fragments have been checked.
+fn Grammar.of_templates(
+  take templates: List<Template>,
+  take routed_labels: Set<Text>,
+  written: ProofOnly<List<Rule>>,
+) -> Grammar fails BadRule | NeverFinishes {
+  proved require templates.size > 0 and meaning.have_distinct_names(written)
+  proved require template.are_of(templates, written) and template.are_sound(templates)
+
+  claim if succeeds { result.written == written }
+  claim if succeeds {
+    every each: Placeholder { not meaning.never_finishes(written, each) }
+  }
+
+  claim if fails NeverFinishes(report) { meaning.is_true_report(written, report.placeholders) }
+
+  (numbers, productions) = numbering.number(templates, written)
   spec numbered = productions
   plan = Plan.new(numbers.size + 1, productions) catch e {
     match e {
@@ -92,7 +110,7 @@ pub fn Grammar.new(
 
   proof all_can_finish(written, numbers, plan)
   largest_sizes = largest.largest_sizes(plan)
-  Grammar { written: proof_only(written), templates, routed_labels, numbers, plan, largest_sizes }
+  Grammar { written, templates, routed_labels, numbers, plan, largest_sizes }
 }
 
 // The number of nodes in the smallest finished graph, which is the least budget that will do.
