@@ -26,6 +26,7 @@ pub type Placeholder = rules.Placeholder
 pub type BadRule = rules.BadRule
 pub type Mistake = rules.Mistake
 pub type NeverFinishes = rules.NeverFinishes
+pub type UnknownRule = rules.UnknownRule
 pub type BudgetTooSmall = derivation.BudgetTooSmall
 pub type EmptyRange = steering.EmptyRange
 pub type NoSizeInRange = steering.NoSizeInRange
@@ -111,6 +112,35 @@ fn Grammar.of_templates(
   proof all_can_finish(written, numbers, plan)
   largest_sizes = largest.largest_sizes(plan)
   Grammar { written, templates, routed_labels, numbers, plan, largest_sizes }
+}
+
+// Returns a grammar that never uses the rules with these names, to grow from as in
+// `grammar.without(["ferry"]).grow(30, draw)`. This one keeps all of its rules.
+pub fn Grammar.without(self, names: [Text]) -> Grammar fails UnknownRule | BadRule | NeverFinishes {
+  if names.is_empty() { return self }
+
+  known = Set.of(@templates.map(each => each.rule))
+  if names.first_where(each => not known.has(each)) is some(name) { fail UnknownRule { name } }
+
+  @with_only(unlisted(@templates, names))
+}
+
+// The positions of the templates whose names aren't among these.
+fn unlisted(templates: [Template], names: [Text]) -> List<Size> {
+  listed = Set.of(names)
+  var positions = List<Size>()
+  for at, each in templates {
+    if each.rule is some(name) and listed.has(name) { continue }
+    positions.push(at)
+  }
+
+  positions
+}
+
+// The routed labels aren't checked again, since a label's only edges may have been left out.
+fn Grammar.with_only(self, kept: [Size]) -> Grammar fails BadRule | NeverFinishes {
+  spec written = kept.map(at => @written[at])
+  Grammar.of_templates(kept.map(at => @templates[at]), @routed_labels, proof_only(written))
 }
 
 // The number of nodes in the smallest finished graph, which is the least budget that will do.

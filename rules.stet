@@ -78,3 +78,10 @@ NeverFinishes is Shown {
     "these placeholders can never finish: {@placeholders.map(each => "{each}").join(", ")}"
   }
 }
+
+// A name in a list of rules to leave out, which no rule has.
+pub data UnknownRule { name: Text }
+
+UnknownRule is Shown {
+  fn text(self) -> Text { "there's no rule named \"{@name}\" to leave out" }
+}

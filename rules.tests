@@ -9,3 +9,5 @@ test message {
   "gate", :unknown_label("x")  => `rule "gate" hands on "x", but no finished edge has that label`
   none, :too_large             => "the starting graph can't be finished in 2^56 nodes"
 }
+
+expect "{UnknownRule { name: "Wolf" }}" == `there's no rule named "Wolf" to leave out`

@@ -35,3 +35,46 @@ test "a quest has a size in its range" {
   sizes = sizes_between(80, 100)
   expect sizes.all(size => 80 <= size <= 100) and Set.of(sizes).size > 1
 }
+
+// The scenes that turn up for any of 200 seeds.
+fn scenes_without(names: [Text], least_size: Int?, budget: Int) -> Set<Text> {
+  grammar = quests()
+  var scenes = Set<Text>()
+  for seed in 0..200 {
+    var rng = random.new(seed)
+    quest = match least_size {
+      some(least) => grammar.without(names).grow_between(least, budget, () => rng.next())
+      none => grammar.without(names).grow(budget, () => rng.next())
+    }
+
+    expect (least_size else 0) <= quest.nodes.size <= budget
+    expect not quest.history.any(step => names.has(step.rule))
+    scenes.extend(quest.nodes.map(node => node.label))
+  }
+
+  scenes
+}
+
+test "a desert has no river and no warden" {
+  scenes = scenes_without(["ferry", "ambush"], none, 30)
+  missing = scenes_without([], none, 30).difference(scenes)
+  expect missing.keys().sorted() == ["Cross the river", "Defeat the warden", "Open the vault"]
+}
+
+test "a long quest without the wolves still has the other tasks" {
+  scenes = scenes_without(["track the wolves"], 80, 100)
+  expect not scenes.has("Track the wolves")
+  expect scenes.has("Answer the sphinx") and scenes.has("Free the prisoner")
+}
+
+test "an empty list changes nothing" {
+  var first = random.new(7), second = random.new(7)
+  quest = quests().without([]).grow(12, () => first.next())
+  expect quest == quests().grow(12, () => second.next())
+}
+
+test "an empty list changes nothing within a range" {
+  var first = random.new(7), second = random.new(7)
+  quest = quests().without([]).grow_between(18, 20, () => first.next())
+  expect quest == quests().grow_between(18, 20, () => second.next())
+}
