@@ -10,6 +10,7 @@ import ./growth/derivation { Room, Step }
 import ./growth/largest
 import ./growth/numbering { Numbers }
 import ./growth/plan { Plan, Unfinishable }
+import ./growth/pruning
 import ./growth/sizes { Finish, Production, TooLarge }
 import ./growth/steering
 import ./growth/template { Template }
@@ -116,13 +117,20 @@ fn Grammar.of_templates(
 
 // Returns a grammar that never uses the rules with these names, to grow from as in
 // `grammar.without(["ferry"]).grow(30, draw)`. This one keeps all of its rules.
+//
+// A rule that can't be finished without the named ones is left out too. If the starting graph can't
+// be, this fails as `Grammar.new` would for the rules that weren't named.
 pub fn Grammar.without(self, names: [Text]) -> Grammar fails UnknownRule | BadRule | NeverFinishes {
   if names.is_empty() { return self }
 
   known = Set.of(@templates.map(each => each.rule))
   if names.first_where(each => not known.has(each)) is some(name) { fail UnknownRule { name } }
 
-  @with_only(unlisted(@templates, names))
+  allowed = unlisted(@templates, names)
+  usable = pruning.finishable(@plan, allowed)
+
+  // If the start can't finish, the rules that are stuck stay in, so that the refusal tells of them.
+  @with_only(if usable.first() == 0 { usable } else { allowed })
 }
 
 // The positions of the templates whose names aren't among these.

@@ -78,3 +78,12 @@ test "an empty list changes nothing within a range" {
   quest = quests().without([]).grow_between(18, 20, () => first.next())
   expect quest == quests().grow_between(18, 20, () => second.next())
 }
+
+test "a quest with no vaults has no keys" {
+  scenes = scenes_without(["ambush", "open the crypt"], each(none, some(25)), 30)
+  expect not scenes.has("Take the key") and scenes.has("Storm the gate")
+}
+
+test "the only rule with an edge that another hands on can be left out" {
+  expect not scenes_without(["lock and key"], none, 30).has("Take the key")
+}

@@ -1,6 +1,8 @@
 // Leaves some rules out of a growth.
-import graphgrammar { BudgetTooSmall, Grammar, Graph, NoSizeInRange, UnknownRule }
-import ./examples { chain, inns, parts, rule, village }
+import graphgrammar {
+  BadRule, BudgetTooSmall, Grammar, Graph, NeverFinishes, NoSizeInRange, UnknownRule,
+}
+import ./examples { chain, doublings, inns, parts, rule, village }
 
 data NumberDrawn {}
 
@@ -86,4 +88,60 @@ test "an idle rule stops being idle when it's the only way to finish" {
 
   grammar = Grammar.new(parts(0, ["A"]), rules).without(["end here"])
   expect rules_in(grammar.grow(1, () => 0, max_idle_steps: 0)) == "over end there"
+}
+
+fn cave() -> Grammar {
+  rules = [
+    rule("lair", "Cave", 1, ["Beast"]),
+    rule("maze", "Cave", 1, ["Maze"]),
+    rule("empty", "Cave", 1, []),
+    rule("wolf", "Beast", 1, []),
+    rule("deeper", "Maze", 1, ["Maze"]),
+    rule("center", "Maze", 1, ["Beast"]),
+    rule("tent", "Camp", 1, []),
+    rule("kennel", "Farm", 1, ["Beast"]),
+  ]
+
+  Grammar.new(parts(0, ["Cave"]), rules)
+}
+
+test "a rule that can't be finished without a listed one is never chosen" (number: u64) {
+  expect rules_in(cave().without(["wolf"]).grow(99, () => number)) == "empty"
+  expect rules_in(cave().without(["center", "empty"]).grow(99, () => number)) == "lair wolf"
+  expect rules_in(cave().without(["center"]).grow_between(2, 99, () => number)) == "lair wolf"
+}
+
+test "a loop with no way out adds nothing to the sizes" {
+  grammar = cave().without(["center"])
+  expect grammar.largest_size() == :exactly(2) and grammar.smallest_size_of(:node("Maze")) is none
+  expect attempt_between(cave(), ["center"], 3, 9) fails NoSizeInRange { below: 2, above: none, .. }
+}
+
+test "a placeholder that the start never leads to may lose all its rules" (number: u64) {
+  expect cave().without(["tent"]).grow(9, () => number) == cave().grow(9, () => number)
+}
+
+test "if the start can't finish, each placeholder that can't is reported" {
+  expect attempt(beasts(), ["wolf", "spider", "bear"], each(0, 9)) fails NeverFinishes {
+    placeholders: [:node("B")],
+  }
+
+  expect attempt_between(cave(), ["wolf", "empty"], 7, each(6, 9)) fails NeverFinishes {
+    placeholders: [:node("Cave"), :node("Beast"), :node("Maze"), :node("Farm")],
+  }
+}
+
+// Without its shortcut, the placeholder "n" needs 2^n nodes.
+fn giant() -> Grammar {
+  ends = [rule("shortcut", "0", 0, []), rule("one", "0", 1, [])]
+  choices = [rule("giant", "S", 0, ["80"]), rule("dwarf", "S", 1, [])]
+  Grammar.new(parts(0, ["S"]), ends[..] + choices + doublings(80))
+}
+
+test "a rule that becomes too large is only refused if the start needs it" (number: u64) {
+  expect rules_in(giant().without(["shortcut"]).grow(99, () => number)) == "dwarf"
+  expect attempt(giant(), ["shortcut", "dwarf"], 99) fails BadRule {
+    rule: "double 56",
+    mistake: :too_large,
+  }
 }
