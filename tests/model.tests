@@ -1,5 +1,7 @@
 // Grows random grammars, and repeats each history by rewriting a graph in the plainest way.
-import graphgrammar { EdgeRule, Grammar, Graph, Inheritance, NeverFinishes, NodeRule, Origin, Part }
+import graphgrammar {
+  EdgeRule, Grammar, Graph, Inheritance, NeverFinishes, NodeRule, Origin, Part, Placeholder,
+}
 import random { Rng }
 
 // A node and an edge placeholder share the label P, and a finished edge and a placeholder share x.
@@ -276,4 +278,79 @@ test "every graph that fits the budget can be grown" {
   }
 
   expect shapes.size == 1 + 1 + 2 + 5 + 14  // These are the numbers of trees with 0 to 4 forks.
+}
+
+fn Rules.keeping(self, is_kept: fn(Text, [Part]) -> Bool) -> Rules {
+  Rules {
+    start: @start,
+    nodes: @nodes.filter(rule => is_kept(rule.name, rule.fragment)),
+    edges: @edges.filter(rule => is_kept(rule.name, rule.fragment)),
+  }
+}
+
+fn placeholders_in(fragment: [Part]) -> Set<Placeholder> {
+  var found = Set<Placeholder>()
+  for part in fragment {
+    if part is :placeholder_node(_, label) { found.add(:node(label)) }
+    if part is :placeholder_edge(_, label, _) { found.add(:edge(label)) }
+  }
+
+  found
+}
+
+fn Rules.finishing(self) -> Set<Placeholder> {
+  var found = Set<Placeholder>()
+  for _ in node_placeholders + edge_placeholders {
+    ready = @keeping((_, fragment) => found.has_all(placeholders_in(fragment)))
+    for rule in ready.nodes { found.add(:node(rule.replaces)) }
+    for rule in ready.edges { found.add(:edge(rule.replaces)) }
+  }
+
+  found
+}
+
+// What a list of rules to leave out took away.
+type Loss = listed_rules | more_rules | start
+
+// Compares leaving out some rules with never writing them, nor the rules that need them.
+fn check_leaving_out(seed: Int) -> Loss {
+  var rng = random.new(seed)
+  rules = random_rules(edit rng)
+  all_names = rules.nodes.map(rule => rule.name) + rules.edges.map(rule => rule.name)
+  names = List.filled_by(rng.below(12), _ => pick(edit rng, all_names))
+  unlisted = rules.keeping((name, _) => not names.has(name))
+  finishing = unlisted.finishing()
+  stuck_in_start = placeholders_in(rules.start).difference(finishing)
+
+  whole = Grammar.new(rules.start, rules.nodes, rules.edges)
+  grammar = whole.without(names) catch NeverFinishes(report) {
+    reported = Set.of(report.placeholders)
+    expect not stuck_in_start.is_empty()
+    expect reported.has_all(stuck_in_start) and not reported.has_any(finishing)
+    return :start
+  }
+
+  usable = unlisted.keeping((_, fragment) => finishing.has_all(placeholders_in(fragment)))
+  plain = Grammar.new(usable.start, usable.nodes, usable.edges)
+  expect grammar.smallest_size() == plain.smallest_size()
+  expect grammar.largest_size() == plain.largest_size()
+
+  (budget, idle_steps) = (plain.smallest_size() + rng.below(30), rng.below(4))
+  var again = copy rng
+  grown = grammar.grow(budget, () => rng.next())
+  expect grown == plain.grow(budget, () => again.next())
+
+  size = grown.nodes.size
+  exact = grammar.grow_between(size, size, () => rng.next(), idle_steps)
+  expect exact == plain.grow_between(size, size, () => again.next(), idle_steps)
+  check_replay(unlisted, grown)
+  check_replay(unlisted, exact)
+  if usable == unlisted { :listed_rules } else { :more_rules }
+}
+
+test "leaving rules out is like never writing them" (seed: Int) { _ = check_leaving_out(seed) }
+
+test "the random lists come to every kind of loss" {
+  losses = List.filled_by(500, seed => check_leaving_out(seed))
+  for loss in Loss.all { expect losses.count(each => each == loss) >= 30 }
 }
