@@ -121,6 +121,15 @@ fn Grammar.of_templates(
 // A rule that can't be finished without the named ones is left out too. If the starting graph can't
 // be, this fails as `Grammar.new` would for the rules that weren't named.
 pub fn Grammar.without(self, names: [Text]) -> Grammar fails UnknownRule | BadRule | NeverFinishes {
+  claim if names.is_empty() { succeeds and identical(result, self) }
+  claim (fails UnknownRule) == (meaning.first_unknown(@written, names) is not none)
+  claim if fails UnknownRule(slip) { slip.name == meaning.first_unknown(@written, names) }
+  claim if succeeds {
+    every rule in result.written {
+      @written.has(rule) and not meaning.is_listed(rule.name, names)
+    }
+  }
+
   if names.is_empty() { return self }
 
   known = Set.of(@templates.map(each => each.rule))
@@ -135,6 +144,9 @@ pub fn Grammar.without(self, names: [Text]) -> Grammar fails UnknownRule | BadRu
 
 // The positions of the templates whose names aren't among these.
 fn unlisted(templates: [Template], names: [Text]) -> List<Size> {
+  claim pruning.are_positions(result, templates.size)
+  claim every at, each in templates { result.has(at) != meaning.is_listed(each.rule, names) }
+
   listed = Set.of(names)
   var positions = List<Size>()
   for at, each in templates {
@@ -147,7 +159,11 @@ fn unlisted(templates: [Template], names: [Text]) -> List<Size> {
 
 // The routed labels aren't checked again, since a label's only edges may have been left out.
 fn Grammar.with_only(self, kept: [Size]) -> Grammar fails BadRule | NeverFinishes {
+  proved require kept.first() == 0 and pruning.are_positions(kept, @templates.size)
+
   spec written = kept.map(at => @written[at])
+  claim if succeeds { result.written == written }
+
   Grammar.of_templates(kept.map(at => @templates[at]), @routed_labels, proof_only(written))
 }
 

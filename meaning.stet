@@ -129,6 +129,16 @@ pub spec fn have_distinct_names(rules: [Rule]) -> Bool {
   }
 }
 
+// The starting graph has no name, so it's never listed.
+pub spec fn is_listed(rule_name: Text?, names: [Text]) -> Bool {
+  rule_name is some(name) and names.has(name)
+}
+
+// The first of these names that no rule has.
+pub spec fn first_unknown(rules: [Rule], names: [Text]) -> Text? {
+  names.first_where(name => not rules.any(rule => rule.name == name))
+}
+
 // The rule that a graph's history names for a step. The starting graph is step 0, and the history
 // follows it.
 pub spec fn rule_used(rules: [Rule], graph: Graph, step: Int) -> Rule? {

@@ -36,3 +36,23 @@ pub fn grow_between_from(
     number
   }, max_idle_steps)
 }
+
+// No rule that's left out appears in the history, with or without a least size.
+pub fn grow_without_from(
+  grammar: Grammar,
+  names: [Text],
+  least_size: Int?,
+  budget: Int,
+  numbers: [u64],
+  max_idle_steps: Size?,
+) -> Graph {
+  claim if succeeds {
+    every step in result.history { not names.has(step.rule) }
+  }
+
+  rest = grammar.without(names)
+  match least_size {
+    some(least) => grow_between_from(rest, least, budget, numbers, max_idle_steps)
+    none => grow_from(rest, budget, numbers, max_idle_steps)
+  }
+}

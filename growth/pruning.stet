@@ -5,8 +5,17 @@ import ./sizes { TooLarge }
 // Returns those of the `allowed` productions that can be finished by just the allowed ones, in at
 // most 2^56 nodes. They keep their order.
 pub fn finishable(plan: Plan, allowed: [Size]) -> List<Size> {
+  proved require are_positions(allowed, plan.productions.size)
+
+  claim are_positions(result, plan.productions.size)
+    and every index in result { allowed.has(index) }
+
   var left = copy allowed
   loop {
+    invariant are_positions(left, plan.productions.size)
+      and every index in left { allowed.has(index) }
+    decreases left.size
+
     productions = left.map(index => plan.productions[index])
     finishes = sizes.smallest_finishes(plan.smallest.size, productions) catch TooLarge(large) {
       _ = left.remove(large.production)
@@ -16,5 +25,12 @@ pub fn finishable(plan: Plan, allowed: [Size]) -> List<Size> {
     return left.filter(index => {
       plan.productions[index].holes.all(hole => finishes[hole] is not none)
     })
+  }
+}
+
+// Whether these are positions in a list of `count` items, in order and with no repeats.
+pub spec fn are_positions(indexes: [Size], count: Int) -> Bool {
+  every at, index in indexes {
+    index < count and every earlier in 0..at { indexes[earlier] < index }
   }
 }
