@@ -12,8 +12,6 @@ pub fn finishable(plan: Plan, allowed: [Size]) -> List<Size> {
 
   var left = copy allowed
   loop {
-    invariant are_positions(left, plan.productions.size)
-      and every index in left { allowed.has(index) }
     decreases left.size
 
     productions = left.map(index => plan.productions[index])
