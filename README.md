@@ -83,6 +83,7 @@ A fragment, like the starting graph, is a list of parts: `:node(name, label)`, `
 | `grammar.largest_size()`, `grammar.largest_size_of(:node("Supplier"))` | The most nodes: `:exactly(n)`, `:unlimited`, or `:too_large` if there's a limit that doesn't fit in an Int. |
 | `grammar.grow(budget, draw)` | Grows a `Graph`, or fails with `BudgetTooSmall`. `draw` returns any u64, and its failures pass through. Its low bits have to be random, as those of `random` are. The same numbers give the same graph. |
 | `grammar.grow_between(least_size, budget, draw)` | The same, with at least `least_size` nodes. Equal numbers ask for an exact size. |
+| `grammar.without(names)` | A grammar to grow from that leaves out the rules with those names. |
 | `graph.nodes`, `graph.edges` | The finished graph. An edge's `from` and `to` are positions in `nodes`. |
 | `graph.history` | Each replacement, in the order chosen: the `rule`, what it `replaced`, and that placeholder's `origin`. |
 | `graph.lineage(node.origin)` | The positions in the history of the replacements that led to a node or an edge. |
@@ -117,6 +118,25 @@ It refuses before it draws a number, with the first of these that applies:
 
 The last kind is the subset sum problem, and with larger parts it can take more time and memory than you have. A range above the largest size is refused at once. Any other call first works out the possible sizes. That's usually instant even at 10^15, but if a loop has both small and huge rules, it takes a pass over its rules for each node of the huge ones, up to the least size.
 
+## Leaving rules out
+To leave some rules out of one growth, put `without` and their names before `grow` or `grow_between`. With the grammar above:
+
+```stet
+inland = grammar.without(["sea"]).grow(6, () => rng.next())
+long_inland = grammar.without(["sea"]).grow_between(5, 6, () => rng.next())
+anywhere = grammar.grow(6, () => rng.next())  // This one has all the rules again.
+```
+
+The list can name node rules and edge rules alike. Its order and its repeats don't matter to the graph, and an empty list changes nothing.
+
+You get the graph that you would if you'd never written those rules, nor the rules that can't be finished without them (in 2^56 nodes). So leaving out both of the demo's vaults also leaves out "lock and key". Sizes go by the rules that remain, and a budget that did for the whole grammar may now be too small. `grammar.without(names).smallest_size()` says what will do, and `smallest_size_of` is none for a placeholder that can no longer finish.
+
+`without` refuses before the budget is looked at or a number is drawn, with the first of these that applies:
+1. `UnknownRule`, with the first `name` in your list that no rule has. Names match exactly.
+2. If the starting graph can't be finished, what `Grammar.new` would say of the rules that you didn't list: `BadRule` for one that now needs more than 2^56 nodes, or else `NeverFinishes`, with each of their placeholders that can't finish.
+
+`without` returns a `Grammar` of its own, with just the rules that remain, so you can keep it for many growths. To apply two lists, join them, since a second `without` won't know the names that the first left out. Each call copies the rules and works out their sizes again, which takes about 0.15 s for 100,000 rules, and one more pass over them for each rule that becomes too large.
+
 ## What's proved, and what's tested
 The claims on `Grammar` are about the rules as you wrote them, and meaning.stet defines their terms.
 
@@ -137,6 +157,11 @@ The claims on `Grammar` are about the rules as you wrote them, and meaning.stet 
 
 Until the least size is certain, each step is checked, with a panic if it would overspend the budget or if no placeholder is left to grow. The proof of the size rests on that check.
 
+**Proved of `without`,** for the calls that return:
+- No rule that you left out appears in the history, from `grow` or `grow_between`. Each rule that remains is one of yours, unchanged, and all that's proved of those two calls holds for the rules that remain.
+- With an empty list, it returns an identical grammar.
+- It gives `UnknownRule` exactly when some name has no rule, and with the first such name.
+
 **Proved of each choice of a rule by `grow`:**
 - It's offered all that the earlier choices left of your budget and your idle steps, and takes no more than that. The rule that it chooses is the one that's used.
 - The rules that fit share the numbers exactly by their weights, modulo the total weight, so each has a number that chooses it (with up to 2^32 rules). That the number is the one you supplied is only tested.
@@ -146,6 +171,7 @@ Until the least size is certain, each step is checked, with a panic if it would 
 **Only tested:**
 - That `grow_between` ends without a panic, and refuses a range only if it holds no size, before drawing and with the right nearest sizes. The same goes for which rules it chooses, and its use of idle steps. Each choice and refusal for random grammars is compared with a plain model.
 - That a least size up to the smallest gives the same graph as `grow`.
+- That `without` ends without a panic, keeps in order all the other rules that can be finished, and only refuses a list of known names if the starting graph can't be, with the right report. Random lists are compared with grammars that never had those rules.
 - The largest sizes, against a plain search.
 - The edges, with their labels and the heirs that get them, and that each written node appears just once. The histories of random grammars are repeated on a plain model.
 - The order of nodes and edges, and which open placeholder a number picks.
