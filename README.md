@@ -138,9 +138,9 @@ You get the graph that you would if you'd never written those rules, nor the rul
 `without` returns a `Grammar` of its own, with just the rules that remain, so you can keep it for many growths. To apply two lists, join them, since a second `without` won't know the names that the first left out. Each call copies the rules and works out their sizes again, which takes about 0.15 s for 100,000 rules, and one more pass over them for each rule that becomes too large.
 
 ## What's proved, and what's tested
-The claims on `Grammar` are about the rules as you wrote them, and meaning.stet defines their terms.
+The proofs cover your rules' nodes, placeholders and weights as you wrote them, in terms that meaning.stet defines. They don't cover which edges a graph has. However you grow it, it's only tested that each edge is there, has its label and goes to the heirs that you named.
 
-**Proved of `Grammar.new`,** for any rules:
+**Proved of `Grammar.new`,** for any rules, if the call returns:
 - A grammar is only accepted if every placeholder in it can finish. `NeverFinishes` lists all the placeholders that can't, and no others, and is never empty.
 - `smallest_size()` and `smallest_size_of` are exact: some way to finish has that many nodes, and none has fewer.
 
@@ -151,31 +151,33 @@ The claims on `Grammar` are about the rules as you wrote them, and meaning.stet 
 - Each node of the graph was written as a finished node, with that label, where its `origin` says.
 - Every origin in a graph is the starting graph or a step of its history. For any such origin, `lineage` returns just the chain of replacements that led to it.
 
-**Proved of `grow_between`,** for the calls that return:
-- A graph's size is in its range. All that's said above of edges, placeholders, nodes and the history holds for it too.
+**Proved of how `grow` chooses a rule:**
+- A rule fits exactly when what's left of your budget and your idle steps allows it. The rule that's used is always one that fits.
+- The rules that fit share the numbers exactly by their weights, so each can be chosen (with up to 2^32 rules). It's only tested that the choice uses the number that you supplied.
+
+The proof that `grow` never gets stuck rests on a check that's made each time a grammar is built, with a panic if it fails: every placeholder has a rule that leads toward its smallest size and isn't idle.
+
+**Proved of `grow_between`,** if the call returns:
+- You never get a graph outside your range. That rests on a check at each step until the least size is certain, which panics if the step would overspend the budget or nothing is left to grow.
+- As for `grow`, no edge dangles, each placeholder is replaced exactly once, and each node was written where its `origin` says.
 - It gives `BudgetTooSmall` and `EmptyRange` in just the cases described, and never gives `NoSizeInRange` unless the least size is above the smallest.
 
-Until the least size is certain, each step is checked, with a panic if it would overspend the budget or if no placeholder is left to grow. The proof of the size rests on that check.
-
-**Proved of `without`,** for the calls that return:
-- No rule that you left out appears in the history, from `grow` or `grow_between`. Each rule that remains is one of yours, unchanged, and all that's proved of those two calls holds for the rules that remain.
+**Proved of `without`,** if the call returns:
+- No rule that you left out appears in the history, from `grow` or `grow_between`. All that's proved of those two calls holds for the rules that remain.
+- Each rule that remains is one of yours, with the same name, placeholder, fragment and weight. That it keeps its heirs is only tested.
 - With an empty list, it returns an identical grammar.
 - It gives `UnknownRule` exactly when some name has no rule, and with the first such name.
 
-**Proved of each choice of a rule by `grow`:**
-- It's offered all that the earlier choices left of your budget and your idle steps, and takes no more than that. The rule that it chooses is the one that's used.
-- The rules that fit share the numbers exactly by their weights, modulo the total weight, so each has a number that chooses it (with up to 2^32 rules). That the number is the one you supplied is only tested.
-
-**Checked each time a grammar is built,** with a panic if it fails: every placeholder has a rule that leads toward its smallest size and isn't counted as idle. The proof that growth never gets stuck rests on this check.
-
 **Only tested:**
-- That `grow_between` ends without a panic, and refuses a range only if it holds no size, before drawing and with the right nearest sizes. The same goes for which rules it chooses, and its use of idle steps. Each choice and refusal for random grammars is compared with a plain model.
+- That `grow_between` ends without a panic, gives a graph whenever your range holds a possible size, and otherwise gives the right nearest sizes.
+- Which rules `grow_between` chooses, and its use of idle steps. Random grammars are compared with a plain model. Where a range needs more idle steps than are allowed, the model only checks that the chosen rule fits.
+- That a refusal comes before any number is drawn, and that each replacement draws two.
 - That a least size up to the smallest gives the same graph as `grow`.
 - That `without` ends without a panic, keeps in order all the other rules that can be finished, and only refuses a list of known names if the starting graph can't be, with the right report. Random lists are compared with grammars that never had those rules.
 - The largest sizes, against a plain search.
-- The edges, with their labels and the heirs that get them, and that each written node appears just once. The histories of random grammars are repeated on a plain model.
+- The edges, and that each written node appears just once. The histories of random grammars are repeated on a plain model.
 - The order of nodes and edges, and which open placeholder a number picks.
 - That a rule is only counted as idle if it could be repeated forever.
 - That `Grammar.new` ends without a panic, and gives `BadRule` for just the rules that have a mistake.
 - The wording of failures.
-- Time and memory, on graphs of a million nodes and on random grammars.
+- Time and memory, on graphs of a million nodes and on random grammars. REVIEWS.md has some simple grammars whose ranges take minutes.
