@@ -145,3 +145,35 @@ test "a rule that becomes too large is only refused if the start needs it" (numb
     mistake: :too_large,
   }
 }
+
+// Leaving out "vault" takes "lock" along.
+fn region() -> Grammar {
+  rules = [
+    rule("errand", "Task", 1, []),
+    rule("lock", "Task", 1, ["Vault"]),
+    rule("vault", "Vault", 1, []),
+  ]
+
+  Grammar.new(parts(0, ["Task"]), rules).without(["vault"])
+}
+
+test "a later list can name a rule that's already out" (numbers: [u64; 2]) {
+  lists: List<List<Text>> = [["lock"], ["vault"], ["lock", "vault"]]
+  chapter = region().without(each(lists))
+  for grammar in [chapter, chapter.without(["vault"])] {
+    var drawn = 0
+    grown = grammar.grow(5, () => {
+      drawn += 1
+      numbers[drawn - 1]
+    })
+
+    expect grown.nodes.size == 1 and rules_in(grown) == "errand"
+  }
+}
+
+test "a second list is refused as the two joined would be" {
+  expect region().without(["lock", "Lock"]) fails UnknownRule { name: "Lock" }
+  expect region().without(["errand"]) fails NeverFinishes {
+    placeholders: [:node("Task"), :node("Vault")],
+  }
+}
