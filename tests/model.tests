@@ -1,6 +1,7 @@
 // Grows random grammars, and repeats each history by rewriting a graph in the plainest way.
 import graphgrammar {
-  EdgeRule, Grammar, Graph, Inheritance, NeverFinishes, NodeRule, Origin, Part, Placeholder,
+  EdgeRule, Grammar, Graph, Inheritance, Largest, NeverFinishes, NodeRule, Origin, Part,
+  Placeholder,
 }
 import random { Rng }
 
@@ -353,4 +354,46 @@ test "leaving rules out is like never writing them" (seed: Int) { _ = check_leav
 test "the random lists come to every kind of loss" {
   losses = List.filled_by(500, seed => check_leaving_out(seed))
   for loss in Loss.all { expect losses.count(each => each == loss) >= 30 }
+}
+
+// All that a caller can learn from a grammar.
+data Answers {
+  sizes: List<(Size?, Largest?)> = [],
+  graphs: List<Graph> = [],
+  refusal: Text? = none,
+}
+
+fn answers_after(whole: Grammar, lists: [List<Text>], seed: Int) -> Answers {
+  var grammar = whole, rng = random.new(seed)
+  for names in lists {
+    grammar = grammar.without(names) catch e { return Answers { refusal: "{e}" } }
+  }
+
+  placeholders = node_placeholders.map(label => Placeholder.node(label))
+    + edge_placeholders.map(label => Placeholder.edge(label))
+  var sizes =
+    placeholders.map(each => (grammar.smallest_size_of(each), grammar.largest_size_of(each)))
+  sizes.push((Size(grammar.smallest_size()), grammar.largest_size()))
+
+  size = grammar.smallest_size() + rng.below(20)
+  grown = grammar.grow(size, () => rng.next())
+  exact = grammar.grow_between(size, size, () => rng.next()) catch e {
+    return Answers { sizes, graphs: [grown], refusal: "{e}" }
+  }
+
+  Answers { sizes, graphs: [grown, exact] }
+}
+
+test "lists in turn act as those lists joined" (seed: Int) {
+  var rng = random.new(seed)
+  rules = random_rules(edit rng)
+  whole = Grammar.new(rules.start, rules.nodes, rules.edges)
+  names = rules.nodes.map(rule => rule.name) + rules.edges.map(rule => rule.name) + ["slip"]
+  var lists = List<List<Text>>()
+  for _ in 0..4 {
+    lists.push(List.filled_by(rng.below(6), _ => pick(edit rng, names)))
+    joined = lists.flat_map(list => list)
+    expect answers_after(whole, lists, seed) == answers_after(whole, [joined], seed)
+    _ = whole.without(joined) catch _ { return }
+  }
 }
