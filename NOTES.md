@@ -15,6 +15,7 @@
 9. A size too large to count is reported as that, never as a wrong number or as unlimited.
 10. No rule that I left out appears in the history.
 11. With an empty list of rules to leave out, the same numbers give the same graph and history as with no list.
+12. Two lists in turn, if the first is accepted, act as those lists joined.
 
 ## Other rules
 - Each replacement draws two numbers, even if there's no choice. One picks among the open placeholders, so that none is favored for the spare room, and the other picks its rule. Each is taken modulo the number of choices or the total weight, and the rules that fit take their shares in the order that they were given.
@@ -35,7 +36,7 @@
 - Idle steps have an allowance, which is the budget's number unless the caller gives another. They count toward which sizes are possible, and the allowance never causes a refusal or a short graph.
 - Once the allowance is used up, an idle step is only taken if the range can't be reached without one. From then until the least size is certain, rules may be passed over so that growth ends.
 - A list of rules to leave out names node rules and edge rules alike, exactly. Its order and its repeats don't matter to the graph, and the grammar keeps all of its rules for the next growth.
-- A name that no rule has is refused before any other refusal, and before any number is drawn. The refusal gives the first such name in the list.
+- A name is unknown only if the grammar as it was written has no such rule, whatever earlier lists left out. It's refused before any other refusal, and before any number is drawn. The refusal gives the first such name in the list.
 - A rule that can't be finished without the listed ones, or not in 2^56 nodes, is left out with them. Sizes, refusals of a budget or a range, which rules fit and which are idle all go by the rules that remain.
 - If the starting graph is what can't be finished, the list is refused as a grammar of just the unlisted rules would be: for a rule that needs more than 2^56 nodes, or else with every placeholder in them that can't finish.
 - Heirs for a label are no mistake if the only edges with that label are in rules that were left out.

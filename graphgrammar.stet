@@ -40,11 +40,24 @@ pub type Edge = assembly.Edge
 pub type Origin = assembly.Origin
 pub type Replacement = assembly.Replacement
 
-// A starting graph and its rules, in which every placeholder is known to be able to finish.
+// A starting graph and its rules, of which some may be left out.
+//
+// Each list is applied to the whole grammar, along with all the earlier lists, so it makes no
+// difference how the names were divided among them.
+pub type Grammar {
+  whole: Frozen<Rulebook>,
+  listed: Set<Text>,
+  usable: Frozen<Rulebook>,  // The rules that aren't listed, and can still be finished.
+}
+  claim every rule in @usable.written {
+    @whole.written.has(rule) and not meaning.is_listed(rule.name, @listed)
+  }
+
+// A starting graph and some rules, in which every placeholder is known to be able to finish.
 //
 // The templates and the plan's productions are in the same order, with the starting graph first.
 // That's treated as the only rule for one more placeholder, which has the last number.
-pub type Grammar {
+type Rulebook {
   written: ProofOnly<List<Rule>>,
   templates: List<Template>,
   routed_labels: Set<Text>,
@@ -65,7 +78,10 @@ pub fn Grammar.new(
   edge_rules: [EdgeRule] = [],
 ) -> Grammar fails BadRule | NeverFinishes {
   spec written = meaning.rules_of(start, node_rules, edge_rules)
-  claim if succeeds { result.written == written }
+  claim if succeeds {
+    result.whole.written == written and result.usable.written == written
+  }
+
   claim if succeeds {
     every each: Placeholder { not meaning.never_finishes(written, each) }
   }
@@ -75,15 +91,16 @@ pub fn Grammar.new(
   templates = template.of_all(start, node_rules, edge_rules)
   check_rule_names(templates)
   routed_labels = routed_labels_of(templates)
-  Grammar.of_templates(templates, routed_labels, proof_only(written))
+  whole = Frozen.of(Rulebook.new(templates, routed_labels, proof_only(written)))
+  Grammar { whole, listed: Set(), usable: whole }
 }
 
 // Works out the sizes for rules whose names and fragments have been checked.
-fn Grammar.of_templates(
+fn Rulebook.new(
   take templates: List<Template>,
   take routed_labels: Set<Text>,
   written: ProofOnly<List<Rule>>,
-) -> Grammar fails BadRule | NeverFinishes {
+) -> Rulebook fails BadRule | NeverFinishes {
   proved require templates.size > 0 and meaning.have_distinct_names(written)
   proved require template.are_of(templates, written) and template.are_sound(templates)
 
@@ -112,42 +129,45 @@ fn Grammar.of_templates(
 
   proof all_can_finish(written, numbers, plan)
   largest_sizes = largest.largest_sizes(plan)
-  Grammar { written, templates, routed_labels, numbers, plan, largest_sizes }
+  Rulebook { written, templates, routed_labels, numbers, plan, largest_sizes }
 }
 
 // Returns a grammar that never uses the rules with these names, to grow from as in
-// `grammar.without(["ferry"]).grow(30, draw)`. This one keeps all of its rules.
+// `grammar.without(["ferry"]).grow(30, draw)`. This one keeps all of its rules. Rules that it
+// already leaves out stay out, and can be named again.
 //
 // A rule that can't be finished without the named ones is left out too. If the starting graph can't
 // be, this fails as `Grammar.new` would for the rules that weren't named.
 pub fn Grammar.without(self, names: [Text]) -> Grammar fails UnknownRule | BadRule | NeverFinishes {
   claim if names.is_empty() { succeeds and identical(result, self) }
-  claim (fails UnknownRule) == (meaning.first_unknown(@written, names) is not none)
-  claim if fails UnknownRule(slip) { slip.name == meaning.first_unknown(@written, names) }
+  claim (fails UnknownRule) == (meaning.first_unknown(@whole.written, names) is not none)
+  claim if fails UnknownRule(slip) { slip.name == meaning.first_unknown(@whole.written, names) }
+  claim if succeeds { result.whole.written == @whole.written }
   claim if succeeds {
-    every rule in result.written {
-      @written.has(rule) and not meaning.is_listed(rule.name, names)
+    every name: Text {
+      result.listed.has(name) == (@listed.has(name) or names.has(name))
     }
   }
 
   if names.is_empty() { return self }
 
-  known = Set.of(@templates.map(each => each.rule))
+  known = Set.of(@whole.templates.map(each => each.rule))
   if names.first_where(each => not known.has(each)) is some(name) { fail UnknownRule { name } }
 
-  allowed = unlisted(@templates, names)
-  usable = pruning.finishable(@plan, allowed)
+  listed = @listed.union(Set.of(names))
+  allowed = unlisted(@whole.templates, listed)
+  finishable = pruning.finishable(@whole.plan, allowed)
 
   // If the start can't finish, the rules that are stuck stay in, so that the refusal tells of them.
-  @with_only(if usable.first() == 0 { usable } else { allowed })
+  usable = @whole.with_only(if finishable.first() == 0 { finishable } else { allowed })
+  Grammar { whole: @whole, listed, usable: Frozen.of(usable) }
 }
 
 // The positions of the templates whose names aren't among these.
-fn unlisted(templates: [Template], names: [Text]) -> List<Size> {
+fn unlisted(templates: [Template], listed: Set<Text>) -> List<Size> {
   claim pruning.are_positions(result, templates.size)
-  claim every at, each in templates { result.has(at) != meaning.is_listed(each.rule, names) }
+  claim every at, each in templates { result.has(at) != meaning.is_listed(each.rule, listed) }
 
-  listed = Set.of(names)
   var positions = List<Size>()
   for at, each in templates {
     if each.rule is some(name) and listed.has(name) { continue }
@@ -158,49 +178,55 @@ fn unlisted(templates: [Template], names: [Text]) -> List<Size> {
 }
 
 // The routed labels aren't checked again, since a label's only edges may have been left out.
-fn Grammar.with_only(self, kept: [Size]) -> Grammar fails BadRule | NeverFinishes {
+fn Rulebook.with_only(self, kept: [Size]) -> Rulebook fails BadRule | NeverFinishes {
   proved require kept.first() == 0 and pruning.are_positions(kept, @templates.size)
 
   spec written = kept.map(at => @written[at])
   claim if succeeds { result.written == written }
 
-  Grammar.of_templates(kept.map(at => @templates[at]), @routed_labels, proof_only(written))
+  Rulebook.new(kept.map(at => @templates[at]), @routed_labels, proof_only(written))
 }
 
 // The number of nodes in the smallest finished graph, which is the least budget that will do.
 pub fn Grammar.smallest_size(self) -> Int {
-  claim meaning.is_smallest(@written, none, result)
+  claim meaning.is_smallest(@usable.written, none, result)
 
-  proof start_is_one_rule(@written, @numbers, @plan.productions, @plan.finishes)
-  proof finish_is_true(@written, @numbers, @plan.productions, @plan.finishes, none)
-  @plan.smallest_with(0)
+  proof start_is_one_rule(
+    @usable.written, @usable.numbers, @usable.plan.productions, @usable.plan.finishes,
+  )
+  proof finish_is_true(
+    @usable.written, @usable.numbers, @usable.plan.productions, @usable.plan.finishes, none,
+  )
+  @usable.plan.smallest_with(0)
 }
 
 // The fewest nodes that a placeholder can turn into, or none if the grammar doesn't mention it. For
 // an edge, that doesn't count its two ends.
 pub fn Grammar.smallest_size_of(self, placeholder: Placeholder) -> Size? {
   claim never panics
-  claim (result is not none) == meaning.mentions(@written, placeholder)
-  claim if result is some(size) { meaning.is_smallest(@written, placeholder, size) }
+  claim (result is not none) == meaning.mentions(@usable.written, placeholder)
+  claim if result is some(size) { meaning.is_smallest(@usable.written, placeholder, size) }
 
-  proof finish_is_true(@written, @numbers, @plan.productions, @plan.finishes, placeholder)
-  @plan.smallest[try @numbers.get(placeholder)]
+  proof finish_is_true(
+    @usable.written, @usable.numbers, @usable.plan.productions, @usable.plan.finishes, placeholder,
+  )
+  @usable.plan.smallest[try @usable.numbers.get(placeholder)]
 }
 
 // The number of nodes in the largest finished graph, if there is a largest.
 pub fn Grammar.largest_size(self) -> Largest {
   claim never panics
 
-  @largest_sizes[@numbers.size]
+  @usable.largest_sizes[@usable.numbers.size]
 }
 
 // The most nodes that a placeholder can turn into, or none if the grammar doesn't mention it. For
 // an edge, that doesn't count its two ends.
 pub fn Grammar.largest_size_of(self, placeholder: Placeholder) -> Largest? {
   claim never panics
-  claim (result is not none) == meaning.mentions(@written, placeholder)
+  claim (result is not none) == meaning.mentions(@usable.written, placeholder)
 
-  @largest_sizes[try @numbers.get(placeholder)]
+  @usable.largest_sizes[try @usable.numbers.get(placeholder)]
 }
 
 // Grows a finished graph of at most `budget` nodes. `draw` supplies the random numbers, two for
@@ -218,10 +244,10 @@ pub fn Grammar.grow<E>(
   claim never panics
   claim (fails BudgetTooSmall) == (budget < @smallest_size())
   claim if succeeds { @smallest_size() <= result.nodes.size <= budget }
-  claim if succeeds { meaning.leaves_no_placeholder(@written, result) }
+  claim if succeeds { meaning.leaves_no_placeholder(@usable.written, result) }
   claim if succeeds { meaning.replaces_nothing_twice(result) }
-  claim if succeeds { meaning.replacements_are_as_written(@written, result) }
-  claim if succeeds { meaning.nodes_are_as_written(@written, result) }
+  claim if succeeds { meaning.replacements_are_as_written(@usable.written, result) }
+  claim if succeeds { meaning.nodes_are_as_written(@usable.written, result) }
 
   // None of the caller's room is held back.
   claim before derivation.derive(_, _, offered, _) {
@@ -229,10 +255,10 @@ pub fn Grammar.grow<E>(
   }
 
   limits = Room { nodes: budget, idle_steps: max_idle_steps else budget }
-  steps = derivation.derive(@plan, 0, limits, draw)
-  proof steps_fit_templates(self, steps)
-  graph = assembly.assemble(@templates, @routed_labels, steps)
-  proof history_is_true(@written, @templates, steps, graph)
+  steps = derivation.derive(@usable.plan, 0, limits, draw)
+  proof steps_fit_templates(@usable.value, steps)
+  graph = assembly.assemble(@usable.templates, @usable.routed_labels, steps)
+  proof history_is_true(@usable.written, @usable.templates, steps, graph)
   graph
 }
 
@@ -249,16 +275,16 @@ pub fn Grammar.grow_between<E>(
   claim (fails EmptyRange) == (@smallest_size() <= budget < least_size)
   claim if fails NoSizeInRange(_) { @smallest_size() < least_size <= budget }
   claim if succeeds { least_size <= result.nodes.size <= budget }
-  claim if succeeds { meaning.leaves_no_placeholder(@written, result) }
+  claim if succeeds { meaning.leaves_no_placeholder(@usable.written, result) }
   claim if succeeds { meaning.replaces_nothing_twice(result) }
-  claim if succeeds { meaning.replacements_are_as_written(@written, result) }
-  claim if succeeds { meaning.nodes_are_as_written(@written, result) }
+  claim if succeeds { meaning.replacements_are_as_written(@usable.written, result) }
+  claim if succeeds { meaning.nodes_are_as_written(@usable.written, result) }
 
   limits = Room { nodes: budget, idle_steps: max_idle_steps else budget }
-  steps = steering.derive_between(@plan, 0, @largest_size(), least_size, limits, draw)
-  proof steps_fit_templates(self, steps)
-  graph = assembly.assemble(@templates, @routed_labels, steps)
-  proof history_is_true(@written, @templates, steps, graph)
+  steps = steering.derive_between(@usable.plan, 0, @largest_size(), least_size, limits, draw)
+  proof steps_fit_templates(@usable.value, steps)
+  graph = assembly.assemble(@usable.templates, @usable.routed_labels, steps)
+  proof history_is_true(@usable.written, @usable.templates, steps, graph)
   graph
 }
 

@@ -130,7 +130,7 @@ pub spec fn have_distinct_names(rules: [Rule]) -> Bool {
 }
 
 // The starting graph has no name, so it's never listed.
-pub spec fn is_listed(rule_name: Text?, names: [Text]) -> Bool {
+pub spec fn is_listed(rule_name: Text?, names: Set<Text>) -> Bool {
   rule_name is some(name) and names.has(name)
 }
 

@@ -56,3 +56,23 @@ pub fn grow_without_from(
     none => grow_from(rest, budget, numbers, max_idle_steps)
   }
 }
+
+// A second list doesn't bring back a rule that the first left out.
+pub fn grow_without_both_from(
+  grammar: Grammar,
+  lists: (List<Text>, List<Text>),
+  least_size: Int?,
+  budget: Int,
+  numbers: [u64],
+  max_idle_steps: Size?,
+) -> Graph {
+  claim if succeeds {
+    every step in result.history { not lists.0.has(step.rule) and not lists.1.has(step.rule) }
+  }
+
+  rest = grammar.without(lists.0).without(lists.1)
+  match least_size {
+    some(least) => grow_between_from(rest, least, budget, numbers, max_idle_steps)
+    none => grow_from(rest, budget, numbers, max_idle_steps)
+  }
+}

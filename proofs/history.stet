@@ -2,19 +2,19 @@
 
 part of graphgrammar
 
-proof fn steps_fit_templates(grammar: Grammar, steps: [Step]) {
-  require derivation.is_complete(grammar.plan, steps) and steps.first()?.production == 0
+proof fn steps_fit_templates(rulebook: Rulebook, steps: [Step]) {
+  require derivation.is_complete(rulebook.plan, steps) and steps.first()?.production == 0
 
-  claim wiring.fit(grammar.templates, steps)
+  claim wiring.fit(rulebook.templates, steps)
 
-  unfold derivation.is_complete(grammar.plan, steps)
-  numbering.numbers_are_distinct(grammar.numbers)
-  prove every at, each in grammar.templates {
-    production = grammar.plan.productions[at]
-    production.placeholder == numbering.number_of(grammar.numbers, each.replaces)
+  unfold derivation.is_complete(rulebook.plan, steps)
+  numbering.numbers_are_distinct(rulebook.numbers)
+  prove every at, each in rulebook.templates {
+    production = rulebook.plan.productions[at]
+    production.placeholder == numbering.number_of(rulebook.numbers, each.replaces)
       and production.holes.size == each.holes.size
       and every index, hole in each.holes {
-        grammar.numbers.get(hole.placeholder) == production.holes[index]
+        rulebook.numbers.get(hole.placeholder) == production.holes[index]
       }
   }
 }
