@@ -177,3 +177,30 @@ test "a second list is refused as the two joined would be" {
     placeholders: [:node("Task"), :node("Vault")],
   }
 }
+
+// Each placeholder up to "D{most}" may vanish. Otherwise it's two of the one before.
+fn tower(most: Size) -> Grammar {
+  choices = [rule("small", "P", 1, []), rule("big", "P", 0, ["D{most}"]), rule("one", "D0", 1, [])]
+  doubles = List.filled_by(most, n => rule("double {n + 1}", "D{n + 1}", 0, ["D{n}", "D{n}"]))
+  empties = List.filled_by(most + 1, n => rule("empty {n}", "D{n}", 0, []))
+  Grammar.new(parts(0, ["P"]), choices[..] + doubles + empties)
+}
+
+fn empty_rules(most: Size) -> List<Text> { List.filled_by(most + 1, n => "empty {n}") }
+
+test "a list that leaves a rule too large is refused, unless it names that rule" (number: u64) {
+  expect tower(60).without(empty_rules(60)) fails BadRule { rule: "double 57", mistake: :too_large }
+
+  grammar = tower(60).without(empty_rules(60) + ["double 57"])
+  expect grammar.largest_size() == :exactly(1)
+  expect rules_in(grammar.grow(5, () => number)) == "small"
+}
+
+test "a list can leave a rule that needs exactly 2^56 nodes" {
+  expect tower(56).without(empty_rules(56)).largest_size() == :exactly(1 << 56)
+  expect attempt_between(tower(56), empty_rules(56), 5, 5) fails NoSizeInRange {
+    below: 1,
+    above: some(:exactly(0x100_0000_0000_0000)),
+    ..,
+  }
+}
