@@ -1,18 +1,18 @@
 # Notes
 
 ## Open questions
-- Should a list of rules to leave out be refused if it leaves some placeholder no way to finish, though the graph can do without that placeholder? Without "ambush" and "open the crypt" the demo has no Vault, but it still has quests. Rule 3 promises a graph, so one is grown, without "lock and key". I read rule 5 as being about the grammar as it was written, so such placeholders are only reported if the starting graph can't finish.
+None.
 
 ## Rules that must always hold
 1. My graph never has more nodes than my budget.
 2. My graph has no placeholders left in it, and every edge joins two of its nodes.
-3. If any finished graph has a size in my range, I get one in my range, whatever the random numbers are. Otherwise I'm refused before anything grows. With no least size, the range is all sizes up to my budget. Growth never gets stuck, and never goes on forever.
+3. If any finished graph has a size in my range, I get one in my range, whatever the random numbers are. Otherwise I'm refused before anything grows. With no least size, the range is all sizes up to my budget. The limit of 2^56 nodes for a rule comes before this promise. Growth never gets stuck, and never goes on forever.
 4. The smallest size really is the smallest, so no budget is refused when it could have been met. While idle steps remain, no rule is passed over that could have been finished inside my range.
-5. I'm told of every placeholder that can never finish, before anything grows.
+5. I'm told of every placeholder that can never finish, before anything grows. A list may strand one that the starting graph can do without.
 6. Each connection goes to just the nodes that my rule names.
 7. The history is true: making its replacements by hand, each edge before the nodes at its ends, gives the same graph.
 8. With a least size no greater than the smallest size, the same numbers give the same graph and history as with none.
-9. A size too large to count is reported as that, never as a wrong number or as unlimited.
+9. A size too large to count is reported as that, never as a wrong number or as unlimited. No size that I'm told is wrong, whatever I leave out.
 10. No rule that I left out appears in the history.
 11. With an empty list of rules to leave out, the same numbers give the same graph and history as with no list.
 12. Two lists in turn, if the first is accepted, act as those lists joined.
@@ -37,6 +37,6 @@
 - Once the allowance is used up, an idle step is only taken if the range can't be reached without one. From then until the least size is certain, rules may be passed over so that growth ends.
 - A list of rules to leave out names node rules and edge rules alike, exactly. Its order and its repeats don't matter to the graph, and the grammar keeps all of its rules for the next growth.
 - A name is unknown only if the grammar as it was written has no such rule, whatever earlier lists left out. It's refused before any other refusal, and before any number is drawn. The refusal gives the first such name in the list.
-- A rule that can't be finished without the listed ones, or not in 2^56 nodes, is left out with them. Sizes, refusals of a budget or a range, which rules fit and which are idle all go by the rules that remain.
-- If the starting graph is what can't be finished, the list is refused as a grammar of just the unlisted rules would be: for a rule that needs more than 2^56 nodes, or else with every placeholder in them that can't finish.
+- A rule that can't be finished without the listed ones is left out with them. Sizes, refusals of a budget or a range, which rules fit and which are idle all go by the rules that remain.
+- A list is refused if it leaves a rule able to finish, but only in more than 2^56 nodes, even if the starting graph could do without that rule. Otherwise, if the starting graph can't be finished, it's refused with every placeholder in the unlisted rules that can't finish.
 - Heirs for a label are no mistake if the only edges with that label are in rules that were left out.

@@ -129,13 +129,14 @@ anywhere = grammar.grow(6, () => rng.next())  // This one has all the rules agai
 
 The list can name node rules and edge rules alike. Its order and its repeats don't matter to the graph, and an empty list changes nothing.
 
-You get the graph that you would if you'd never written those rules, nor the rules that can't be finished without them (in 2^56 nodes). So leaving out both of the demo's vaults also leaves out "lock and key". Sizes go by the rules that remain, and a budget that did for the whole grammar may now be too small. `grammar.without(names).smallest_size()` says what will do, and `smallest_size_of` is none for a placeholder that can no longer finish.
+You get the graph that you would if you'd never written those rules, nor the rules that can't be finished without them. So leaving out both of the demo's vaults also leaves out "lock and key". Sizes go by the rules that remain, and a budget that did for the whole grammar may now be too small. `grammar.without(names).smallest_size()` says what will do, and `smallest_size_of` is none for a placeholder that can no longer finish.
 
 `without` refuses before the budget is looked at or a number is drawn, with the first of these that applies:
 1. `UnknownRule`, with the first `name` in your list that none of the rules you wrote has. Names match exactly.
-2. If the starting graph can't be finished, what `Grammar.new` would say of the rules that you didn't list: `BadRule` for one that now needs more than 2^56 nodes, or else `NeverFinishes`, with each of their placeholders that can't finish.
+2. `BadRule`, for a rule that can still be finished, but only in more than 2^56 nodes, even if the starting graph could do without it. To go on without that rule, add it to your list.
+3. `NeverFinishes`, if the starting graph can't be finished. It has each placeholder that can't finish in the rules that you didn't list.
 
-`without` returns a `Grammar` of its own, so you can keep it for many growths, or leave more out of it. Lists applied in turn give the graphs, sizes and refusals of those lists joined, so a later one can name a rule that's already out. Each call copies the rules and works out their sizes again, which takes about 0.15 s for 100,000 rules, and one more pass over them for each rule that becomes too large.
+`without` returns a `Grammar` of its own, so you can keep it for many growths, or leave more out of it. Lists applied in turn give the graphs, sizes and refusals of those lists joined, so a later one can name a rule that's already out. Each call copies the rules and works out their sizes again, which takes about 0.15 s for 100,000 rules.
 
 ## What's proved, and what's tested
 The proofs cover your rules' nodes, placeholders and weights as you wrote them, in terms that meaning.stet defines. They don't cover which edges a graph has. However you grow it, it's only tested that each edge is there, has its label and goes to the heirs that you named.
@@ -173,7 +174,7 @@ The proof that `grow` never gets stuck rests on a check that's made each time a 
 - Which rules `grow_between` chooses, and its use of idle steps. Random grammars are compared with a plain model. Where a range needs more idle steps than are allowed, the model only checks that the chosen rule fits.
 - That a refusal comes before any number is drawn, and that each replacement draws two.
 - That a least size up to the smallest gives the same graph as `grow`.
-- That `without` ends without a panic, keeps in order all the other rules that can be finished, and only refuses a list of known names if the starting graph can't be, with the right report. Random lists are compared with grammars that never had those rules.
+- That `without` ends without a panic, keeps in order all the other rules that can be finished, and only refuses a list of known names if a rule becomes too large or the starting graph can't be finished, with the right report. Random lists are compared with grammars that never had those rules, and sizes near the limits with plain arithmetic.
 - That lists in turn give the same graphs, sizes and refusals as those lists joined.
 - The largest sizes, against a plain search.
 - The edges, and that each written node appears just once. The histories of random grammars are repeated on a plain model.

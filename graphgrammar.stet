@@ -115,10 +115,7 @@ fn Rulebook.new(
   spec numbered = productions
   plan = Plan.new(numbers.size + 1, productions) catch e {
     match e {
-      TooLarge(large) => fail BadRule {
-        rule: templates[large.production].rule,
-        mistake: :too_large,
-      }
+      TooLarge(large) => fail too_large(templates, large)
       Unfinishable(stuck) => {
         report = never_finishes(stuck.placeholders, numbers.keys())
         proof report_is_true(written, numbers, numbered, stuck, report.placeholders)
@@ -137,7 +134,8 @@ fn Rulebook.new(
 // already leaves out stay out, and can be named again.
 //
 // A rule that can't be finished without the named ones is left out too. If the starting graph can't
-// be, this fails as `Grammar.new` would for the rules that weren't named.
+// be, or if some rule now needs more than 2^56 nodes, this fails as `Grammar.new` would for the
+// rules that weren't named.
 pub fn Grammar.without(self, names: [Text]) -> Grammar fails UnknownRule | BadRule | NeverFinishes {
   claim if names.is_empty() { succeeds and identical(result, self) }
   claim (fails UnknownRule) == (meaning.first_unknown(@whole.written, names) is not none)
@@ -156,7 +154,9 @@ pub fn Grammar.without(self, names: [Text]) -> Grammar fails UnknownRule | BadRu
 
   listed = @listed.union(Set.of(names))
   allowed = unlisted(@whole.templates, listed)
-  finishable = pruning.finishable(@whole.plan, allowed)
+  finishable = pruning.finishable(@whole.plan, allowed) catch TooLarge(large) {
+    fail too_large(@whole.templates, large)
+  }
 
   // If the start can't finish, the rules that are stuck stay in, so that the refusal tells of them.
   usable = @whole.with_only(if finishable.first() == 0 { finishable } else { allowed })
@@ -318,6 +318,10 @@ fn routed_labels_of(templates: [Template]) -> Set<Text> {
   }
 
   routed
+}
+
+fn too_large(templates: [Template], large: TooLarge) -> BadRule {
+  BadRule { rule: templates[large.production].rule, mistake: :too_large }
 }
 
 // The starting graph's own number is left out, since it isn't a placeholder to the user.

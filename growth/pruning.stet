@@ -2,28 +2,21 @@
 import ./plan { Plan }
 import ./sizes { TooLarge }
 
-// Returns those of the `allowed` productions that can be finished by just the allowed ones, in at
-// most 2^56 nodes. They keep their order.
+// Returns those of the `allowed` productions that can be finished by just the allowed ones. They
+// keep their order. Fails with `TooLarge` if one of them needs more than 2^56 nodes.
 pub fn finishable(plan: Plan, allowed: [Size]) -> List<Size> {
   proved require are_positions(allowed, plan.productions.size)
 
-  claim are_positions(result, plan.productions.size)
-    and every index in result { allowed.has(index) }
-
-  var left = copy allowed
-  loop {
-    decreases left.size
-
-    productions = left.map(index => plan.productions[index])
-    finishes = sizes.smallest_finishes(plan.smallest.size, productions) catch TooLarge(large) {
-      _ = left.remove(large.production)
-      continue
-    }
-
-    return left.filter(index => {
-      plan.productions[index].holes.all(hole => finishes[hole] is not none)
-    })
+  claim if succeeds {
+    are_positions(result, plan.productions.size) and every index in result { allowed.has(index) }
   }
+
+  productions = allowed.map(index => plan.productions[index])
+  finishes = sizes.smallest_finishes(plan.smallest.size, productions) catch TooLarge(large) {
+    fail TooLarge { production: allowed[large.production] }
+  }
+
+  allowed.filter(index => plan.productions[index].holes.all(hole => finishes[hole] is not none))
 }
 
 // Whether these are positions in a list of `count` items, in order and with no repeats.

@@ -138,12 +138,9 @@ fn giant() -> Grammar {
   Grammar.new(parts(0, ["S"]), ends[..] + choices + doublings(80))
 }
 
-test "a rule that becomes too large is only refused if the start needs it" (number: u64) {
-  expect rules_in(giant().without(["shortcut"]).grow(99, () => number)) == "dwarf"
-  expect attempt(giant(), ["shortcut", "dwarf"], 99) fails BadRule {
-    rule: "double 56",
-    mistake: :too_large,
-  }
+test "a rule that becomes too large is refused, whether or not the start needs it" {
+  lists: List<List<Text>> = [["shortcut"], ["shortcut", "dwarf"], ["shortcut", "giant"]]
+  expect attempt(giant(), each(lists), 99) fails BadRule { rule: "double 56", mistake: :too_large }
 }
 
 // Leaving out "vault" takes "lock" along.
