@@ -13,12 +13,12 @@ fn parts(nodes: Size, holes: [Text]) -> List<Part> {
     + List.filled_by(holes.size, n => Part.placeholder_node("hole {n}", holes[n]))
 }
 
-fn rule(replaces: Str, nodes: Size, holes: [Text], weight: u32 = 1) -> NodeRule {
+pub fn rule(replaces: Str, nodes: Size, holes: [Text], weight: u32 = 1) -> NodeRule {
   fragment = parts(nodes, holes)
   NodeRule { name: "", replaces, fragment, incoming: [], outgoing: [], weight }
 }
 
-fn grammar_of(start: [Text], rules: [NodeRule]) -> Grammar {
+pub fn grammar_of(start: [Text], rules: [NodeRule]) -> Grammar {
   named = List.filled_by(rules.size, at => NodeRule { ..rules[at], name: "{at}" })
   Grammar.new(parts(0, start), named)
 }
