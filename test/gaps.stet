@@ -1,7 +1,7 @@
 // Asks for narrow ranges from grammars whose sizes have gaps that repeat. Each answer should take
 // little time and memory, however the spacings of a grammar's parts relate to each other.
 import graphgrammar { NoSizeInRange, NodeRule }
-import random
+import random { Rng }
 import tasks
 import ./ranges { grammar_of, rule }
 
@@ -10,19 +10,20 @@ const million = 1_000_000
 // A graph of a million nodes takes about a second, and 200 MB.
 const limits = tasks.Limits { cpu: :total(8s), memory: 400 << 20 }
 
-// Part of a grammar, which grows from the placeholder `label`.
-data Shape { label: Text, rules: List<NodeRule> }
+// Part of a grammar, which grows from the placeholder `label`. Its sizes are each of its `bases`
+// plus any multiple of its `step`.
+data Shape { label: Text, rules: List<NodeRule>, bases: List<Size> = [0], step: Size = 0 }
 
 fn optional(label: Str, nodes: Size) -> Shape {
-  Shape { label, rules: [rule(label, 0, []), rule(label, nodes, [])] }
+  Shape { label, rules: [rule(label, 0, []), rule(label, nodes, [])], bases: [0, nodes] }
 }
 
 fn chain(label: Str, nodes: Size) -> Shape {
-  Shape { label, rules: [rule(label, 0, []), rule(label, nodes, [label])] }
+  Shape { label, rules: [rule(label, 0, []), rule(label, nodes, [label])], step: nodes }
 }
 
 fn tree(label: Str, nodes: Size) -> Shape {
-  Shape { label, rules: [rule(label, 0, []), rule(label, nodes, [label, label])] }
+  Shape { label, rules: [rule(label, 0, []), rule(label, nodes, [label, label])], step: nodes }
 }
 
 // Each of `count` placeholders leads to the next, or ends with the next of the `endings` in turn.
@@ -33,7 +34,8 @@ fn ring(label: Str, count: Size, nodes: Size, endings: [Size]) -> Shape {
     rules.push(rule("{label}{at}", endings[at % endings.size], []))
   }
 
-  Shape { label: "{label}0", rules }
+  bases = List.filled_by(count, at => Size(at * nodes + endings[at % endings.size]))
+  Shape { label: "{label}0", rules, bases, step: count * nodes }
 }
 
 data Request { least_size: Int, budget: Int, seed: Int = 1 }
@@ -113,9 +115,70 @@ fn check_ring() -> List<Bool> {
   ]
 }
 
+// One or two loops, one of which may be a long ring, beside some optional parts. The sizes of all
+// of them are unrelated.
+fn random_shapes(edit rng: Rng) -> List<Shape> {
+  var shapes = List<Shape>()
+  for at in 0..1 + rng.below(2) {
+    nodes = 1 + rng.below(if rng.chance(0.7) { 30 } else { 200 })
+    if at == 0 and rng.chance(0.3) {
+      endings = List.filled_by(1 + rng.below(4), _ => Size(rng.below(4)))
+      shapes.push(ring("ring ", 12 * (1 + rng.below(500)), 1 + rng.below(5), endings))
+    } else {
+      shapes.push(
+        if rng.chance(0.5) { tree("tree {at}", nodes) } else { chain("chain {at}", nodes) }
+      )
+    }
+  }
+
+  shapes + List.filled_by(rng.below(6), at => optional("part {at}", 1 + rng.below(20)))
+}
+
+// The sizes below `end` that these shapes can add up to, if only the first has many bases.
+fn plain_sizes(shapes: [Shape], end: Size) -> List<Size> {
+  var is_made = List.filled_by(end, size => size == 0)
+  for shape in shapes {
+    var next = List.filled(end, false)
+    for size in 0..end {
+      if not is_made[size] { continue }
+      for base in shape.bases {
+        if size + base < end { next[size + base] = true }
+      }
+    }
+
+    for size in shape.step..end {
+      if next[size - shape.step] { next[size] = true }
+    }
+
+    is_made = next
+  }
+
+  List.filled_by(end, size => Size(size)).filter(size => is_made[size])
+}
+
+fn check_random(seed: Int) -> Bool {
+  var rng = random.new(seed)
+  shapes = random_shapes(edit rng)
+  least_size = 10_000 + rng.below(90_000)
+  request = Request { least_size, budget: least_size + rng.below(2) * rng.below(20), seed }
+
+  // Each loop has a size in every 200.
+  sizes = plain_sizes(shapes, request.budget + 201)
+  next = sizes.partition_point(size => size < least_size)
+  name = "random shapes"
+  if sizes[next] > request.budget {
+    return check(name, shapes, request, :refused(sizes[next - 1], sizes[next]))
+  }
+
+  answer(name, shapes, request) is some(:grown(nodes, _)) and least_size <= nodes <= request.budget
+}
+
 fn main() -> u8 {
-  passed =
-    check_tree_with_parts() + check_chain_with_parts() + check_tree_beside_chain() + check_ring()
+  passed = check_tree_with_parts()
+    + check_chain_with_parts()
+    + check_tree_beside_chain()
+    + check_ring()
+    + List.filled_by(100, seed => check_random(seed))
   Console.print("{passed.count(each => each)} of {passed.size} ranges passed")
   if passed.has(false) { 1 } else { 0 }
 }
