@@ -1,5 +1,4 @@
 type Small = Int where 0 <= it <= 20
-type Stride = Int where 1 <= it <= 4
 type Width = Int where 0 <= it <= 4
 
 fn extras_of(scale: Scale, numbers: [Int]) -> Extras {
@@ -9,17 +8,18 @@ fn extras_of(scale: Scale, numbers: [Int]) -> Extras {
 }
 
 test "a gap is only kept if the target could fall into it" {
-  scale = Scale.new(Target { least: 50, most: 52 }, 1)
-  expect extras_of(scale, [0, 3, 7]) == [Run { first: 0, last: 3 }, Run { first: 7, last: 7 }]
+  scale = Scale.new(Target { least: 50, most: 52 })
+  expect extras_of(scale, [0, 3, 7]) == [block(0, 3), block(7, 0)]
 }
 
 test "a stride keeps evenly spaced numbers in one run" {
-  scale = Scale.new(Target { least: 50, most: 50 }, 2)
-  expect extras_of(scale, [4, 1, 0, 2]) == [Run { first: 0, last: 4 }, Run { first: 1, last: 1 }]
+  scale = Scale.new(Target { least: 50, most: 50 })
+  expect extras_of(scale, [4, 6, 0, 2, 11])
+    == [Run { first: 0, last: 6, stride: 2, width: 0 }, block(11, 0)]
 }
 
 test "only the first number that reaches the target is kept" {
-  scale = Scale.new(Target { least: 5, most: 5 }, each(1, 2))
+  scale = Scale.new(Target { least: 5, most: 5 })
   expect extras_of(scale, [30, 0, 10, 20]) == just(0) + just(10)
 }
 
@@ -27,13 +27,12 @@ test "sums of sets meet the same targets as sums of plain numbers" (
   lists: [List<Small>; 3],
   least: Small,
   width: Width,
-  stride: Stride,
 ) {
   short = lists.map(numbers => numbers.first_items(5).map(number => Int(number)))
   (a, b, c) = (short[0], short[1], short[2])
   totals = a.flat_map(x => b.flat_map(y => c.map(z => x + y + z)))
   target = Target { least: 2 * least, most: 2 * least + width }
-  scale = Scale.new(target, stride)
+  scale = Scale.new(target)
   two = scale.sum(extras_of(scale, a), extras_of(scale, b))
   for spent in 0..=target.most {
     left = Target { least: target.least - spent, most: target.most - spent }

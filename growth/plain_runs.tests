@@ -21,7 +21,12 @@ pub fn numbers_in(runs: [Run], longest_step: Int = 1) -> List<Int> {
 
   var numbers = List<Int>()
   for next in listed.keys().sorted() {
-    from = if numbers.last() is some(last) and next - last <= longest_step { last + 1 } else { next }
+    from = if numbers.last() is some(last) and next - last <= longest_step {
+      last + 1
+    } else {
+      next
+    }
+
     for number in from..=next { numbers.push(number) }
   }
 

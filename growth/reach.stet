@@ -1,6 +1,7 @@
 // Works out every number of extra nodes that each placeholder can make, as far as a target needs.
-import ./extras { Extras, Scale, Target, just }
-import ./families { Family, families_of, gcd }
+import graph
+import ./extras { Extras, Scale, Target, first_from, just }
+import ./loops { shortest_loop }
 import ./plan { Plan }
 
 pub type IdleSteps = allowed | forbidden
@@ -12,9 +13,6 @@ pub type Reach {
   pub readonly extras: List<Extras>,
 }
 
-// A stride up to this costs little, and keeps the sum of many open placeholders in a few runs.
-const cheap_stride = 8
-
 pub fn Reach.new(plan: Plan, start: Size, target: Target, idle_steps: IdleSteps) -> Reach {
   // allow(slow-guard): it checks a list of one.
   is_reached = plan.leads(plan.candidates).reached([plan.productions[start].placeholder])
@@ -24,66 +22,47 @@ pub fn Reach.new(plan: Plan, start: Size, target: Target, idle_steps: IdleSteps)
     })
   })
 
-  // A stride of n splits the plainest set into n runs, so a dear one waits until a set has more.
-  families = families_of(plan, usable)
-  strides = strides_for(families, target)
-  for at, stride in strides {
-    max_runs = strides.get(at + 1)
-    if max_runs is some(next) and next <= cheap_stride { continue }
-
-    scale = Scale.new(target, stride)
-    var reach = Reach { scale, usable, extras: List.filled(usable.size, Extras()) }
-    if families.all(family => reach.settle(plan, family, max_runs)) { return reach }
-  }
-
-  panic("the last stride has no limit on its runs")
+  // A family is some placeholders that all lead to each other. It comes after those it leads to.
+  families = plan.leads(usable).strongly_connected_components()
+  var reach = Reach { scale: Scale.new(target), usable, extras: List.filled(usable.size, Extras()) }
+  for family in 0..families.count { reach.settle(plan, families, family) }
+  reach
 }
 
 // The extra nodes that a placeholder can make if this production replaces it.
 pub fn Reach.with_production(self, plan: Plan, index: Size) -> Extras {
-  @with_few_runs(plan, index, none) else panic("its runs have no limit")
-}
-
-fn Reach.with_few_runs(self, plan: Plan, index: Size, max_runs: Int?) -> Extras? {
   var total = just(plan.costs[index].nodes)
-  for hole in plan.productions[index].holes {
-    total = @scale.sum(total, @extras[hole])
-    if max_runs is some(limit) and total.size > limit { return none }
-  }
-
+  for hole in plan.productions[index].holes { total = @scale.sum(total, @extras[hole]) }
   total
 }
 
-// Applies a family's productions until they add nothing. Returns false if a set has too many runs.
-fn Reach.settle(edit self, plan: Plan, family: Family, max_runs: Int?) -> Bool {
+// Applies a family's productions until they add nothing.
+fn Reach.settle(edit self, plan: Plan, families: graph.Components, family: Size) {
+  members = families.members(family).map(member => Size(member))
+  var passes = 0, next_shortcut = 1
   loop {
     var has_grown = false
-    for member in family.members {
-      var made = Extras()
-      for index in @usable[member] {
-        made.append(@with_few_runs(plan, index, max_runs) else return false)
-      }
-
-      var next = @scale.union(@extras[member], made)
-      if family.period > 0 { next = @scale.extend_long_runs(next, family.step_limit) }
-      if max_runs is some(limit) and next.size > limit { return false }
-      if next != @extras[member] { has_grown = true }
+    for member in members {
+      made = @usable[member].flat_map(index => @with_production(plan, index))
+      next = @scale.union(@extras[member], made)
+      if @scale.has_grown(@extras[member], next) { has_grown = true }
       @extras[member] = next
     }
 
-    if not has_grown { return true }
+    if not has_grown { return }
+
+    // A shortcut can cost much more than a pass, so they're taken less and less often.
+    passes += 1
+    if passes == next_shortcut {
+      @repeat_loop(plan, families, members[members.size - 1])
+      next_shortcut *= 2
+    }
   }
 }
 
-// The strides to try. Each is a multiple of one more spacing that the target could fall between.
-fn strides_for(families: [Family], target: Target) -> List<Int> {
-  spacings = families.flat_map(family => [family.divisor, family.period])
-  var strides: List<Int> = [1], common: i128 = 1
-  for spacing in spacings.filter(spacing => 1 < spacing <= target.least).sorted() {
-    common = common / gcd(common, spacing) * spacing
-    if common > target.least { break }
-    if spacing - 1 > target.most - target.least { strides.push_unique(Int(common)) }
-  }
-
-  strides
+// Goes around a placeholder's shortest loop any number of times at once. The next passes hand that
+// on to the rest of its family.
+fn Reach.repeat_loop(edit self, plan: Plan, families: graph.Components, home: Size) {
+  step = shortest_loop(plan, @usable, families, home, side => first_from(@extras[side], 1))
+  @extras[home] = @scale.sum(@extras[home], @scale.multiples(step else return))
 }

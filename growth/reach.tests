@@ -1,6 +1,6 @@
 import random
-import ./extras { Run }
 import ./plain { plain_sizes, random_plan }
+import ./run { Run, block }
 import ./samples { production }
 import ./sizes { Production }
 
@@ -14,13 +14,14 @@ const far = 1_000_000_000_000_000
 
 test "a loop is followed to any size at once" {
   chain = [production(1, 1, []), production(1, 1, [1])]
-  expect reach_of(chain, far, each(far, Int.max_value())).extras[0] == [Run { first: 0, last: far }]
+  expect reach_of(chain, far, each(far, Int.max_value())).extras[0] == [block(0, far)]
 
   forks = [production(1, 1, []), production(1, 1, [1, 1])]
-  expect reach_of(forks, far + 1, far + 1).extras[0] == [Run { first: 0, last: far + 2 }]
+  expect reach_of(forks, far + 1, far + 1).extras[0]
+    == [Run { first: 0, last: far + 2, stride: 2, width: 0 }]
 }
 
-test "sizes that repeat take a run for each remainder" {
+test "sizes that repeat take a run for each block that repeats" {
   threes = [
     production(1, 0, []),
     production(1, 3, [1]),
@@ -28,7 +29,7 @@ test "sizes that repeat take a run for each remainder" {
     production(2, 1, []),
   ]
   expect reach_of(threes, far, far).extras[0]
-    == [Run { first: 0, last: far - 1 }, Run { first: 1, last: far }]
+    == [Run { first: 0, last: far - 1, stride: 3, width: 1 }]
 }
 
 test "the sets meet the same targets as a plain search" (seed: Int, idle_steps: IdleSteps) {

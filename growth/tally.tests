@@ -1,10 +1,11 @@
 import ./extras { Target }
+import ./plain_runs { numbers_in }
 import ./samples { Few }
 
 type Change = push(Few, Few) | remove(u8) | set(u8, Few)
 
 test "the total is the sum of the list, however that changes" (changes: [Change], count: Few) {
-  scale = Scale.new(Target { least: 999, most: 999 }, 1)
+  scale = Scale.new(Target { least: 999, most: 999 })
   var items = List.filled(count, just(2)), tally = Tally.new(scale, items)
   for change in changes {
     match change {
@@ -26,6 +27,6 @@ test "the total is the sum of the list, however that changes" (changes: [Change]
 
     var total = just(0)
     for item in items { total = scale.sum(total, item) }
-    expect tally.total() == total and tally.size == items.size
+    expect numbers_in(tally.total()) == numbers_in(total) and tally.size == items.size
   }
 }
