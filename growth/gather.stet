@@ -27,30 +27,46 @@ fn continues(run: Run, next: Run) -> Bool {
   run.stride == next.stride and run.width == next.width and next.first - run.last <= run.stride
 }
 
-// Returns the same blocks, in as few runs as it can find, and in the order that those begin.
+// Returns the same blocks in fewer runs, if it can. The runs come and go in the order they begin.
 pub fn gather(take runs: List<Run>) -> List<Run> {
-  var strides = Set<i128>()
-  for run in runs {
-    if run.stride > 0 { strides.add(run.stride) }
+  var gathered = runs.filter(run => run.stride > 0), singles = runs
+  singles.retain(run => run.stride == 0)
+  if not gathered.is_empty() {
+    // A coarser run could take every few blocks of a finer one, and leave that in pieces.
+    gathered.sort_by(run => run.stride)
+    var loose = Set.of(singles)
+    for edit run in gathered { lengthen(edit run, edit loose) }
+    singles.retain(each => loose.has(each))
+    gathered = join(gathered)
   }
 
-  for stride in strides { runs = joined_by(runs, stride) }
-
-  // A stride of their own makes blocks dearer to add, so it has to save half of them.
-  loop {
-    singles = runs.filter(run => run.stride == 0)
-    fewer = joined_by(runs, likely_stride(singles) else return runs)
-    if 2 * (runs.size - fewer.size) < singles.size { return runs }
-    runs = fewer
+  // A stride makes blocks dearer to add, so a new one has to save half of them.
+  while likely_stride(singles) is some(stride) {
+    fewer = runs_of(singles, stride)
+    if 2 * fewer.size > singles.size { break }
+    gathered.extend(fewer.filter(run => run.stride > 0))
+    singles = fewer.filter(run => run.stride == 0)
   }
+
+  if gathered.is_empty() { singles } else { (gathered + singles).sorted_by(run => run.first) }
 }
 
-// Joins runs as if each single block had this stride.
-fn joined_by(runs: [Run], stride: i128) -> List<Run> {
-  joined = join(runs.map(run => if run.stride == 0 { Run { ..run, stride } } else { run }))
-  joined
-    .map(run => if run.first == run.last { block(run.first, run.width) } else { run })
-    .sorted_by(run => run.first)
+// Moves into a run the loose blocks that carry it on, at either end.
+fn lengthen(edit run: Run, edit loose: Set<Run>) {
+  while loose.swap_remove(block(run.first - run.stride, run.width)) { run.first -= run.stride }
+  while loose.swap_remove(block(run.last + run.stride, run.width)) { run.last += run.stride }
+}
+
+fn runs_of(singles: [Run], stride: i128) -> List<Run> {
+  var loose = Set.of(singles), runs = List<Run>()
+  for single in singles {
+    if not loose.swap_remove(single) { continue }
+    var run = Run { ..single, stride }
+    lengthen(edit run, edit loose)
+    runs.push(if run.first == run.last { single } else { run })
+  }
+
+  runs
 }
 
 // How many blocks a stride is tried on. They're a prime number of places apart, so that they fall

@@ -49,3 +49,13 @@ test "the sets meet the same targets as a plain search" (seed: Int, idle_steps: 
     }
   }
 }
+
+test "sizes that are sparser at first don't break the later ones into pieces" {
+  forks = [production(1, 0, []), production(1, 6, [1, 1]), production(1, 38, [1, 1])]
+  reach = reach_of(forks, far, far)
+  var total = reach.extras[0]
+  for _ in 0..6 {
+    expect total.size <= 4
+    total = reach.scale.sum(total, total)
+  }
+}
