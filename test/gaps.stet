@@ -115,6 +115,15 @@ fn check_ring() -> List<Bool> {
   ]
 }
 
+// Their sizes have hundreds of gaps with no pattern, and thousands of them are open at once.
+fn check_bushy_trees() -> Bool {
+  shapes = [("T", 30), ("U", 41)].map(((label, nodes)) => {
+    Shape { label, rules: [rule(label, 0, []), rule(label, nodes, [label, label], 3)] }
+  })
+
+  answer("bushy trees", shapes, exactly(million)) is some(:grown(1_000_000, _))
+}
+
 // One or two loops, one of which may be a long ring, beside some optional parts. The sizes of all
 // of them are unrelated.
 fn random_shapes(edit rng: Rng) -> List<Shape> {
@@ -178,6 +187,7 @@ fn main() -> u8 {
     + check_chain_with_parts()
     + check_tree_beside_chain()
     + check_ring()
+    + [check_bushy_trees()]
     + List.filled_by(100, seed => check_random(seed))
   Console.print("{passed.count(each => each)} of {passed.size} ranges passed")
   if passed.has(false) { 1 } else { 0 }
