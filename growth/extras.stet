@@ -30,6 +30,9 @@ pub fn Scale.union(self, a: Extras, b: Extras) -> Extras { @tidy(a + b) }
 
 // Each number of one set added to each of the other.
 pub fn Scale.sum(self, a: Extras, b: Extras) -> Extras {
+  if only_number(a) is some(number) { return @shifted(b, number) }
+  if only_number(b) is some(number) { return @shifted(a, number) }
+
   var runs = Extras(), kept = a.size + b.size
   for x in a {
     for y in b { x.each_sum(y, @longest_step, run => runs.push(run)) }
@@ -42,6 +45,21 @@ pub fn Scale.sum(self, a: Extras, b: Extras) -> Extras {
   }
 
   @tidy(runs)
+}
+
+fn only_number(runs: Extras) -> i128? {
+  if runs is [run] and run.first == run.end() { run.first } else { none }
+}
+
+// The runs stay apart, which saves most of the work of a sum.
+fn Scale.shifted(self, take runs: Extras, number: i128) -> Extras {
+  for edit run in runs {
+    run.first += number
+    run.last += number
+  }
+
+  @trim(edit runs)
+  runs
 }
 
 // Whether the sum of two sets has a number in the target.
