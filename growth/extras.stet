@@ -1,7 +1,7 @@
 // Sets of the numbers of nodes that something can add to its smallest size. They're kept only as
 // exactly as one range needs, which usually takes a few runs however large the range's sizes are.
 import ./gather { gather, join }
-import ./run { Run, block }
+import ./run { Run, block, gcd }
 import ./sweep { separate }
 
 // How many more extra nodes are wanted. Spending some lowers both ends, so its width never changes.
@@ -19,11 +19,6 @@ pub type Scale { least: Int, longest_step: i128 }
 
 pub fn Scale.new(target: Target) -> Scale {
   Scale { least: target.least, longest_step: i128(target.most) - target.least + 1 }
-}
-
-pub fn Scale.multiples(self, step: i128) -> Extras {
-  last = (i128(@least) + step - 1) / step * step
-  [Run { first: 0, last, stride: step, width: 0 }.filled(@longest_step)]
 }
 
 pub fn Scale.union(self, a: Extras, b: Extras) -> Extras { @tidy(a + b) }
@@ -62,6 +57,30 @@ fn Scale.shifted(self, take runs: Extras, number: i128) -> Extras {
   runs
 }
 
+// These two add to a set that's known to have each of its numbers plus `step`. A run that's long
+// enough meets its own shifted copy, and so goes on forever.
+pub fn Scale.extend_long_runs(self, take runs: Extras, step: i128) -> Extras {
+  for edit run in runs {
+    if run.end() >= @least { continue }
+    if run.stride == 0 {
+      if run.width + @longest_step >= step { run.width = @least - run.first }
+    } else if run.block_count() >= step / gcd(step, run.stride) {
+      run.last += round_up(@least - run.last, run.stride)
+    }
+  }
+
+  @tidy(runs)
+}
+
+// Each block of a short run begins a run of its own.
+pub fn Scale.repeat_short_runs(self, runs: Extras, step: i128, most_blocks: Int) -> Extras {
+  laps = Run { first: 0, last: round_up(@least, step), stride: step, width: 0 }
+  short = runs.filter(run => run.block_count() <= most_blocks)
+  @union(runs, @sum(short, [laps.filled(@longest_step)]))
+}
+
+fn round_up(number: i128, step: i128) -> i128 { (number + step - 1) / step * step }
+
 // Whether the sum of two sets has a number in the target.
 pub fn Scale.can_meet(self, target: Target, a: Extras, b: Extras) -> Bool {
   a.any(x => b.any(y => {
@@ -74,9 +93,10 @@ pub fn Scale.can_meet(self, target: Target, a: Extras, b: Extras) -> Bool {
   }))
 }
 
-// Whether a set that has all of an earlier one's numbers has any more that the target needs.
-pub fn Scale.has_grown(self, earlier: Extras, later: Extras) -> Bool {
-  @count_below(earlier) != @count_below(later) or @nearest_above(earlier) != @nearest_above(later)
+// How much a set has gained since it was `earlier`, which is 0 if it's no more use to the target.
+pub fn Scale.gain(self, earlier: Extras, later: Extras) -> i128 {
+  is_nearer = @nearest_above(earlier) != @nearest_above(later)
+  @count_below(later) - @count_below(earlier) + if is_nearer { 1 } else { 0 }
 }
 
 // The numbers on each side of the scale's own target, for a set that doesn't meet it.

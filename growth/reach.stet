@@ -36,33 +36,41 @@ pub fn Reach.with_production(self, plan: Plan, index: Size) -> Extras {
   total
 }
 
-// Applies a family's productions until they add nothing.
+// Applies a family's productions until they add nothing. Where it has loops, one member takes
+// shortcuts around its shortest one, and the next passes hand that on to the others.
 fn Reach.settle(edit self, plan: Plan, families: graph.Components, family: Size) {
   members = families.members(family).map(member => Size(member))
-  var passes = 0, next_shortcut = 1
+  home = members[members.size - 1]
+  var passes = 0, next_review = 2, lap: i128? = none
   loop {
-    var has_grown = false
-    for member in members {
-      made = @usable[member].flat_map(index => @with_production(plan, index))
-      next = @scale.union(@extras[member], made)
-      if @scale.has_grown(@extras[member], next) { has_grown = true }
-      @extras[member] = next
-    }
+    gain = @apply_productions(plan, members)
+    if gain == 0 { return }
 
-    if not has_grown { return }
-
-    // A shortcut can cost much more than a pass, so they're taken less and less often.
     passes += 1
-    if passes == next_shortcut {
-      @repeat_loop(plan, families, members[members.size - 1])
-      next_shortcut *= 2
+    if passes == next_review {
+      next_review *= 2
+      lap = shortest_loop(plan, @usable, families, home, side => first_from(@extras[side], 1))
+
+      // This always brings the end near, but it can make a run for each number that a pass gains.
+      // More passes often close those up, so it waits until they've cost as much.
+      if lap is some(step) and gain <= passes {
+        @extras[home] = @scale.repeat_short_runs(@extras[home], step, passes)
+      }
     }
+
+    if lap is some(step) { @extras[home] = @scale.extend_long_runs(@extras[home], step) }
   }
 }
 
-// Goes around a placeholder's shortest loop any number of times at once. The next passes hand that
-// on to the rest of its family.
-fn Reach.repeat_loop(edit self, plan: Plan, families: graph.Components, home: Size) {
-  step = shortest_loop(plan, @usable, families, home, side => first_from(@extras[side], 1))
-  @extras[home] = @scale.sum(@extras[home], @scale.multiples(step else return))
+// Returns the most that any of the members gained.
+fn Reach.apply_productions(edit self, plan: Plan, members: [Size]) -> i128 {
+  var gain: i128 = 0
+  for member in members {
+    made = @usable[member].flat_map(index => @with_production(plan, index))
+    next = @scale.union(@extras[member], made)
+    gain = max(gain, @scale.gain(@extras[member], next))
+    @extras[member] = next
+  }
+
+  gain
 }

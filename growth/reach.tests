@@ -59,3 +59,30 @@ test "sizes that are sparser at first don't break the later ones into pieces" {
     total = reach.scale.sum(total, total)
   }
 }
+
+// Placeholder n + 2 makes a multiple of `unit`, up to 2^n of those.
+fn with_tower(loop_rules: [Production], unit: Size, least: Int) -> Reach {
+  ground = [
+    production(0, 0, [1]),
+    production(1, 0, []),
+    production(2, 0, []),
+    production(2, unit, []),
+  ]
+  floors = List.filled_by(30, n => production(n + 3, 0, [n + 2, n + 2]))
+  Reach.new(
+    Plan.new(33, ground[..] + floors + loop_rules),
+    0,
+    Target { least, most: least },
+    :allowed,
+  )
+}
+
+test "a long loop whose side closes its gaps is followed until it has" {
+  reach = with_tower([production(1, 100_000_002, [1, 32])], 7, far)
+  expect reach.extras[0].last()?.end() == far and reach.extras[0].size < 100
+}
+
+test "a loop that repeats a short run is followed to any size" {
+  reach = with_tower([production(1, 1000, [1]), production(1, 0, [6])], 2, far)
+  expect reach.scale.nearest_below(reach.extras[0]) == far - 1000 + 32
+}
