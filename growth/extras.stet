@@ -7,7 +7,7 @@ import ./sweep { separate }
 // How many more extra nodes are wanted. Spending some lowers both ends, so its width never changes.
 pub data Target { least: Int, most: Int } where least <= most
 
-// No two runs have a number in common. The same set can be divided into runs in several ways.
+// The runs may overlap, and the same set can be divided into runs in several ways.
 pub type Extras = List<Run>
 
 pub fn just(number: Int) -> Extras { [block(number, 0)] }
@@ -21,7 +21,9 @@ pub fn Scale.new(target: Target) -> Scale {
   Scale { least: target.least, longest_step: i128(target.most) - target.least + 1 }
 }
 
-pub fn Scale.union(self, a: Extras, b: Extras) -> Extras { @tidy(a + b) }
+pub fn Scale.union(self, parts: [Extras]) -> Extras {
+  @tidy(parts.flat_map(part => part), parts.map(part => part.size).max() else 0)
+}
 
 // Each number of one set added to each of the other.
 pub fn Scale.sum(self, a: Extras, b: Extras) -> Extras {
@@ -34,19 +36,18 @@ pub fn Scale.sum(self, a: Extras, b: Extras) -> Extras {
 
     // Most pairs overlap, and keeping them all to the end would take quadratic memory.
     if runs.size > 2 * kept {
-      runs = @tidy(runs)
+      runs = @tidy(runs, kept)
       kept = max(kept, runs.size)
     }
   }
 
-  @tidy(runs)
+  @tidy(runs, max(a.size, b.size))
 }
 
 fn only_number(runs: Extras) -> i128? {
   if runs is [run] and run.first == run.end() { run.first } else { none }
 }
 
-// The runs stay apart, which saves most of the work of a sum.
 fn Scale.shifted(self, take runs: Extras, number: i128) -> Extras {
   for edit run in runs {
     run.first += number
@@ -69,14 +70,14 @@ pub fn Scale.extend_long_runs(self, take runs: Extras, step: i128) -> Extras {
     }
   }
 
-  @tidy(runs)
+  @tidy(runs, runs.size)
 }
 
 // Each block of a short run begins a run of its own.
 pub fn Scale.repeat_short_runs(self, runs: Extras, step: i128, most_blocks: Int) -> Extras {
   laps = Run { first: 0, last: round_up(@least, step), stride: step, width: 0 }
   short = runs.filter(run => run.block_count() <= most_blocks)
-  @union(runs, @sum(short, [laps.filled(@longest_step)]))
+  @union([runs, @sum(short, [laps.filled(@longest_step)])])
 }
 
 fn round_up(number: i128, step: i128) -> i128 { (number + step - 1) / step * step }
@@ -95,8 +96,9 @@ pub fn Scale.can_meet(self, target: Target, a: Extras, b: Extras) -> Bool {
 
 // How much a set has gained since it was `earlier`, which is 0 if it's no more use to the target.
 pub fn Scale.gain(self, earlier: Extras, later: Extras) -> i128 {
-  is_nearer = @nearest_above(earlier) != @nearest_above(later)
-  @count_below(later) - @count_below(earlier) + if is_nearer { 1 } else { 0 }
+  (before, after) = (separate(earlier, @longest_step), separate(later, @longest_step))
+  is_nearer = @nearest_above(before) != @nearest_above(after)
+  @count_below(after) - @count_below(before) + if is_nearer { 1 } else { 0 }
 }
 
 // The numbers on each side of the scale's own target, for a set that doesn't meet it.
@@ -122,18 +124,36 @@ fn Scale.count_below(self, runs: Extras) -> i128 {
   })
 }
 
-// Makes a set from runs that may overlap.
-fn Scale.tidy(self, take runs: List<Run>) -> Extras {
+// Makes a set from the runs that came of some others, the largest of which had `earlier_size`.
+//
+// Dividing it anew costs many times more than joining its runs. While they have only one stride,
+// that waits until their number passes a power of two, and is only kept if it doesn't add to them.
+fn Scale.tidy(self, take runs: List<Run>, earlier_size: Size) -> Extras {
   @trim(edit runs)
-  if runs.size < 2 { runs } else { gather(separate(join(runs), @longest_step)) }
+  joined = join(runs, @longest_step)
+  stride = joined.last()?.stride
+  has_one_stride = joined.all(run => run.stride == 0 or run.stride == stride)
+  var limit = 1
+  while limit < earlier_size { limit *= 2 }
+  if has_one_stride and joined.size <= limit { return joined }
+
+  gathered = join(gather(separate(joined, @longest_step)), @longest_step)
+  if has_one_stride and joined.size < gathered.size { joined } else { gathered }
 }
 
 // Leaves out what the target doesn't need. A block in a longer run is kept whole.
 fn Scale.trim(self, edit runs: List<Run>) {
   end = @nearest_above(runs) else return
-  runs.retain(run => run.first <= end)
+
+  // One block often reaches all the way there, and then nothing that begins in it is needed.
+  var cut = end
+  for run in runs {
+    if run.stride == 0 and run.end() >= end { cut = min(cut, run.first) }
+  }
+
+  runs.retain(run => run.first <= cut)
   for edit run in runs {
-    run = (run.up_to(end) else panic("it starts by the end")).filled(@longest_step)
+    run = (run.up_to(cut) else panic("it begins by the cut")).filled(@longest_step)
     if run.stride == 0 { run.width = min(run.width, end - run.first) }
   }
 }

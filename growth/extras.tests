@@ -3,7 +3,7 @@ type Width = Int where 0 <= it <= 4
 
 fn extras_of(scale: Scale, numbers: [Int]) -> Extras {
   var runs = Extras()
-  for number in numbers { runs = scale.union(runs, just(number)) }
+  for number in numbers { runs = scale.union([runs, just(number)]) }
   runs
 }
 
@@ -15,7 +15,7 @@ test "a gap is only kept if the target could fall into it" {
 test "a stride keeps evenly spaced numbers in one run" {
   scale = Scale.new(Target { least: 50, most: 50 })
   expect extras_of(scale, [4, 6, 0, 2, 11])
-    == [Run { first: 0, last: 6, stride: 2, width: 0 }, block(11, 0)]
+    == [block(11, 0), Run { first: 0, last: 6, stride: 2, width: 0 }]
 }
 
 test "only the first number that reaches the target is kept" {

@@ -2,32 +2,44 @@
 // rules don't always show it.
 import ./run { Run, block }
 
-// Joins the runs that are stretches of the same longer run. The single blocks are left as they are.
-pub fn join(take runs: List<Run>) -> List<Run> {
-  if runs.count(run => run.stride > 0) < 2 { return runs }
+// Joins the runs that are stretches of the same longer run, and the single blocks that are within
+// `longest_step` of each other. That takes little more than a sort.
+pub fn join(take runs: List<Run>, longest_step: i128) -> List<Run> {
+  if runs.size < 2 { return runs }
 
   var lines = runs.filter(run => run.stride > 0).map(run => (run.first % run.stride, run))
-  lines.sort_by(((phase, run)) => (run.stride, run.width, phase, run.first))
+  lines.sort_by(((phase, run)) => (run.stride, phase, run.width, run.first))
   runs.retain(run => run.stride == 0)
-  var last_phase: i128? = none
-  for (phase, next) in lines {
-    if phase == last_phase and edit runs.last() is some(run) and continues(run, next) {
-      run.last = max(run.last, next.last)
-    } else {
-      runs.push(next)
-    }
+  runs.sort_by(run => run.first)
 
-    last_phase = phase
+  var joined = List<Run>()
+  for next in runs {
+    if edit joined.last() is some(run) and next.first - run.end() <= longest_step {
+      run.width = max(run.width, next.end() - run.first)
+    } else {
+      joined.push(next)
+    }
   }
 
-  runs
+  for at, (phase, next) in lines {
+    if at > 0
+        and lines[at - 1].0 == phase
+        and edit joined.last() is some(run)
+        and continues(run, next) {
+      run.last = max(run.last, next.last)
+    } else {
+      joined.push(next)
+    }
+  }
+
+  joined
 }
 
 fn continues(run: Run, next: Run) -> Bool {
   run.stride == next.stride and run.width == next.width and next.first - run.last <= run.stride
 }
 
-// Returns the same blocks in fewer runs, if it can. The runs come and go in the order they begin.
+// Moves single blocks into runs. The blocks are all apart, and the single ones are in order.
 pub fn gather(take runs: List<Run>) -> List<Run> {
   var gathered = runs.filter(run => run.stride > 0), singles = runs
   singles.retain(run => run.stride == 0)
@@ -37,7 +49,6 @@ pub fn gather(take runs: List<Run>) -> List<Run> {
     var loose = Set.of(singles)
     for edit run in gathered { lengthen(edit run, edit loose) }
     singles.retain(each => loose.has(each))
-    gathered = join(gathered)
   }
 
   // A stride makes blocks dearer to add, so a new one has to save half of them.
@@ -48,7 +59,7 @@ pub fn gather(take runs: List<Run>) -> List<Run> {
     singles = fewer.filter(run => run.stride == 0)
   }
 
-  if gathered.is_empty() { singles } else { (gathered + singles).sorted_by(run => run.first) }
+  gathered + singles
 }
 
 // Moves into a run the loose blocks that carry it on, at either end.

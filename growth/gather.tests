@@ -6,10 +6,11 @@ fn points(numbers: [Int]) -> List<Run> { numbers.sorted().map(number => block(nu
 
 test "runs are joined if one carries on where the other is" {
   tens = Run { first: 0, last: 50, stride: 10, width: 1 }
-  expect join([Run { ..tens, first: each(20, 60), last: 90 }, tens]) == [Run { ..tens, last: 90 }]
-  expect join([Run { ..tens, first: 70, last: 90 }, tens]).size == 2
-  expect join([Run { ..tens, first: 25, last: 95 }, tens]).size == 2
-  expect join([Run { ..tens, width: 2 }, tens]).size == 2
+  expect join([Run { ..tens, first: each(20, 60), last: 90 }, tens], 1)
+    == [Run { ..tens, last: 90 }]
+  expect join([Run { ..tens, first: 70, last: 90 }, tens], 1).size == 2
+  expect join([Run { ..tens, first: 25, last: 95 }, tens], 1).size == 2
+  expect join([Run { ..tens, width: 2 }, tens], 1).size == 2
 }
 
 test "a pattern is found, though it starts irregularly and has a flaw" {
@@ -26,7 +27,7 @@ test "blocks with no pattern are left single" {
 test "the numbers stay the same" (seed: Int) {
   var rng = random.new(seed)
   runs = List.filled_by(rng.below(6), _ => random_run(edit rng, 1))
-  expect numbers_in(join(runs)) == numbers_in(runs)
+  expect numbers_in(join(runs, 1)) == numbers_in(runs)
 
   apart = sweep.separate(runs, 1)
   gathered = gather(apart)

@@ -115,7 +115,7 @@ fn Overdraft.hand_down(
 
 fn next_layer(plan: Plan, reach: Reach, shallower: [List<Extras>]) -> List<Extras> {
   reach.usable.map(indexes => {
-    reach.scale.union([], indexes.flat_map(index => paying(plan, reach, shallower, index)))
+    reach.scale.union(indexes.map(index => paying(plan, reach, shallower, index)))
   })
 }
 
@@ -126,7 +126,7 @@ fn paying(plan: Plan, reach: Reach, shallower: [List<Extras>], index: Size) -> E
   scale = reach.scale
   var paid = Extras(), all = just(0)
   for hole in plan.productions[index].holes {
-    paid = scale.union(scale.sum(paid, reach.extras[hole]), scale.sum(all, layer[hole]))
+    paid = scale.union([scale.sum(paid, reach.extras[hole]), scale.sum(all, layer[hole])])
     all = scale.sum(all, reach.extras[hole])
   }
 

@@ -43,34 +43,35 @@ fn Reach.settle(edit self, plan: Plan, families: graph.Components, family: Size)
   home = members[members.size - 1]
   var passes = 0, next_review = 2, lap: i128? = none
   loop {
-    gain = @apply_productions(plan, members)
-    if gain == 0 { return }
-
     passes += 1
-    if passes == next_review {
-      next_review *= 2
-      lap = shortest_loop(plan, @usable, families, home, side => first_from(@extras[side], 1))
 
-      // This always brings the end near, but it can make a run for each number that a pass gains.
-      // More passes often close those up, so it waits until they've cost as much.
-      if lap is some(step) and gain <= passes {
-        @extras[home] = @scale.repeat_short_runs(@extras[home], step, passes)
-      }
+    // A set can change without gaining, if it's just divided in a new way. Telling those apart is
+    // costly, so it's only done in a review, and only until a gain is seen to be large.
+    is_review = passes == next_review
+    var has_changed = false, gain: i128 = 0
+    for member in members {
+      var parts = @usable[member].map(index => @with_production(plan, index))
+      if member == home { parts.push(@extras[home]) }
+      next = @scale.union(parts)
+      if next == @extras[member] { continue }
+      has_changed = true
+      if is_review and gain <= passes { gain = max(gain, @scale.gain(@extras[member], next)) }
+      @extras[member] = next
     }
 
-    if lap is some(step) { @extras[home] = @scale.extend_long_runs(@extras[home], step) }
-  }
-}
+    if not has_changed or (is_review and gain == 0) { return }
+    if is_review {
+      next_review *= 2
+      lap = shortest_loop(plan, @usable, families, home, side => first_from(@extras[side], 1))
+    }
 
-// Returns the most that any of the members gained.
-fn Reach.apply_productions(edit self, plan: Plan, members: [Size]) -> i128 {
-  var gain: i128 = 0
-  for member in members {
-    made = @usable[member].flat_map(index => @with_production(plan, index))
-    next = @scale.union(@extras[member], made)
-    gain = max(gain, @scale.gain(@extras[member], next))
-    @extras[member] = next
-  }
+    step = lap else continue
+    @extras[home] = @scale.extend_long_runs(@extras[home], step)
 
-  gain
+    // This always brings the end near, but it can make a run for each number that a pass gains.
+    // More passes often close those up, so it waits until they've cost as much.
+    if is_review and gain <= passes {
+      @extras[home] = @scale.repeat_short_runs(@extras[home], step, passes)
+    }
+  }
 }

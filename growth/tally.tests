@@ -10,7 +10,7 @@ test "the total is the sum of the list, however that changes" (changes: [Change]
   for change in changes {
     match change {
       :push(a, b) => {
-        item = scale.union(just(a), just(3 * b))
+        item = scale.union([just(a), just(3 * b)])
         items.push(item)
         tally.push(item)
       }
