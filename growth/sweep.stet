@@ -8,6 +8,7 @@ pub fn separate(take runs: List<Run>, longest_step: i128) -> List<Run> {
   runs.sort_by(run => -run.first)
   var sweep = Sweep { longest_step, waiting: runs }
   while sweep.next_start() is not none {
+    sweep.pass_covered_blocks()
     if sweep.best_stretch() is some(stretch) { sweep.skip(stretch) }
 
     // Looking for a stretch takes work for each started run, so as many blocks are taken between.
@@ -52,6 +53,26 @@ fn Sweep.take_block(edit self) {
   }
 
   if run.from(@reached() + 1) is some(rest) { @started.push(rest, is_earlier) }
+}
+
+// A coarse run whose blocks are all in the finest one's would only break up its pattern.
+fn Sweep.pass_covered_blocks(edit self) {
+  if @started.size < 2 { return }
+  finest = @started.unordered().min_by(run => run.stride) else panic("there are some")
+  rest = @started.unordered().filter_map(run => {
+    if falls_within(run, finest) { run.from(finest.end() + 1) } else { run }
+  })
+
+  @started = Heap.of(rest, is_earlier)
+}
+
+// Whether each block of a coarser run is inside a block of the finer one, for as long as that
+// lasts.
+fn falls_within(coarse: Run, fine: Run) -> Bool {
+  coarse.stride > fine.stride
+    and coarse.stride % fine.stride == 0
+    and fine.from(coarse.first + coarse.width) is some(rest)
+    and rest.first <= coarse.first
 }
 
 // A stretch lasts while just the finest few of the started runs give blocks, and none of them ends.

@@ -24,6 +24,10 @@ test "a few rare blocks don't split a fine run by their stride" {
   expect separate([every_nth(4), every_nth(far / 10, 1)], 1).size < 100
 }
 
+test "a coarse run that's inside a fine one costs nothing" {
+  expect separate([every_nth(4), every_nth(100_000_000, 8)], 1).size < 100
+}
+
 test "the numbers are the same, and no two blocks are close" (seed: Int, step: Step) {
   var rng = random.new(seed)
   runs = List.filled_by(rng.below(6), _ => random_run(edit rng, step))
