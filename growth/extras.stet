@@ -1,6 +1,6 @@
 // Sets of the numbers of nodes that something can add to its smallest size. They're kept only as
 // exactly as one range needs, which usually takes a few runs however large the range's sizes are.
-import ./gather { gather, join }
+import ./gather { gather, join, only_stride }
 import ./run { Run, block, gcd }
 import ./sweep { separate }
 
@@ -36,13 +36,20 @@ pub fn Scale.sum(self, a: Extras, b: Extras) -> Extras {
 
     // Most pairs overlap, and keeping them all to the end would take quadratic memory.
     if runs.size > 2 * kept {
-      runs = @tidy(runs, kept)
+      runs = @joined(runs)
       kept = max(kept, runs.size)
     }
   }
 
-  @tidy(runs, max(a.size, b.size))
+  if min(a.size, b.size) >= many_runs {
+    @divided_anew(@joined(runs))
+  } else {
+    @tidy(runs, max(a.size, b.size))
+  }
 }
+
+// Adding two sets of this many runs costs about as much as dividing their sum anew.
+const many_runs = 32
 
 fn only_number(runs: Extras) -> i128? {
   if runs is [run] and run.first == run.end() { run.first } else { none }
@@ -125,20 +132,32 @@ fn Scale.count_below(self, runs: Extras) -> i128 {
 }
 
 // Makes a set from the runs that came of some others, the largest of which had `earlier_size`.
-//
-// Dividing it anew costs many times more than joining its runs. While they have only one stride,
-// that waits until their number passes a power of two, and is only kept if it doesn't add to them.
+// Dividing it anew costs many times more than joining its runs. So while they have only one stride,
+// that waits until their number passes a power of two.
 fn Scale.tidy(self, take runs: List<Run>, earlier_size: Size) -> Extras {
-  @trim(edit runs)
-  joined = join(runs, @longest_step)
-  stride = joined.last()?.stride
-  has_one_stride = joined.all(run => run.stride == 0 or run.stride == stride)
+  joined = @joined(runs)
   var limit = 1
   while limit < earlier_size { limit *= 2 }
-  if has_one_stride and joined.size <= limit { return joined }
+  if joined.size <= limit and only_stride(joined) is not none {
+    joined
+  } else {
+    @divided_anew(joined)
+  }
+}
 
+// Runs with one stride are the cheapest to add, so they're kept unless half as many would do.
+fn Scale.divided_anew(self, joined: Extras) -> Extras {
   gathered = join(gather(separate(joined, @longest_step)), @longest_step)
-  if has_one_stride and joined.size < gathered.size { joined } else { gathered }
+  if joined.size < 2 * gathered.size and only_stride(joined) is not none {
+    joined
+  } else {
+    gathered
+  }
+}
+
+fn Scale.joined(self, take runs: List<Run>) -> Extras {
+  @trim(edit runs)
+  join(runs, @longest_step)
 }
 
 // Leaves out what the target doesn't need. A block in a longer run is kept whole.

@@ -14,8 +14,8 @@ test "a gap is only kept if the target could fall into it" {
 
 test "a stride keeps evenly spaced numbers in one run" {
   scale = Scale.new(Target { least: 50, most: 50 })
-  expect extras_of(scale, [4, 6, 0, 2, 11])
-    == [block(11, 0), Run { first: 0, last: 6, stride: 2, width: 0 }]
+  expect extras_of(scale, [4, 6, 0, 2, 21, 8, 12, 10, 14])
+    == [block(21, 0), Run { first: 0, last: 14, stride: 2, width: 0 }]
 }
 
 test "only the first number that reaches the target is kept" {

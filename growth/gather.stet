@@ -7,25 +7,44 @@ import ./run { Run, block }
 pub fn join(take runs: List<Run>, longest_step: i128) -> List<Run> {
   if runs.size < 2 { return runs }
 
-  var lines = runs.filter(run => run.stride > 0).map(run => (run.first % run.stride, run))
-  lines.sort_by(((phase, run)) => (run.stride, phase, run.width, run.first))
-  runs.retain(run => run.stride == 0)
-  runs.sort_by(run => run.first)
+  // If there's only one stride, the single blocks can be stretches of its runs too.
+  if only_stride(runs) is some(stride) {
+    for edit run in runs { run.stride = stride }
+  }
 
+  var lines = join_lines(runs.filter(run => run.stride > 0)).map(line => line.filled(longest_step))
+  runs.retain(run => run.stride == 0)
+  runs.extend(lines.filter(line => line.stride == 0))
+  lines.retain(line => line.stride > 0)
+  join_blocks(runs, longest_step) + lines
+}
+
+// The stride of all the runs that have one, which is 0 if none has.
+pub fn only_stride(runs: [Run]) -> i128? {
+  stride = runs.first_where(run => run.stride > 0)?.stride else 0
+  if runs.all(run => run.stride == 0 or run.stride == stride) { stride } else { none }
+}
+
+fn join_blocks(take blocks: List<Run>, longest_step: i128) -> List<Run> {
+  blocks.sort_by(each => each.first)
   var joined = List<Run>()
-  for next in runs {
-    if edit joined.last() is some(run) and next.first - run.end() <= longest_step {
-      run.width = max(run.width, next.end() - run.first)
+  for next in blocks {
+    if edit joined.last() is some(open) and next.first - open.end() <= longest_step {
+      open.width = max(open.width, next.end() - open.first)
     } else {
       joined.push(next)
     }
   }
 
-  for at, (phase, next) in lines {
-    if at > 0
-        and lines[at - 1].0 == phase
-        and edit joined.last() is some(run)
-        and continues(run, next) {
+  joined
+}
+
+fn join_lines(runs: [Run]) -> List<Run> {
+  var phased = runs.map(run => (run.first % run.stride, run)), joined = List<Run>()
+  phased.sort_by(((phase, run)) => (run.stride, phase, run.width, run.first))
+  for at, (phase, next) in phased {
+    is_in_step = at > 0 and phased[at - 1].0 == phase
+    if is_in_step and edit joined.last() is some(run) and continues(run, next) {
       run.last = max(run.last, next.last)
     } else {
       joined.push(next)
@@ -51,10 +70,10 @@ pub fn gather(take runs: List<Run>) -> List<Run> {
     singles.retain(each => loose.has(each))
   }
 
-  // A stride makes blocks dearer to add, so a new one has to save half of them.
+  // A stride makes blocks dearer to add, so a new one has to save most of them.
   while likely_stride(singles) is some(stride) {
     fewer = runs_of(singles, stride)
-    if 2 * fewer.size > singles.size { break }
+    if 4 * fewer.size > singles.size { break }
     gathered.extend(fewer.filter(run => run.stride > 0))
     singles = fewer.filter(run => run.stride == 0)
   }

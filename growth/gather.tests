@@ -13,6 +13,12 @@ test "runs are joined if one carries on where the other is" {
   expect join([Run { ..tens, width: 2 }, tens], 1).size == 2
 }
 
+test "a single block joins a run of the only stride, unless it's too wide for that" {
+  tens = Run { first: 0, last: 50, stride: 10, width: 1 }
+  expect join([block(each(20, 60), 1), tens], 1).size == 1
+  expect join([block(100, 20), block(110, 20), tens], 1) == [block(100, 30), tens]
+}
+
 test "a pattern is found, though it starts irregularly and has a flaw" {
   pattern = List.filled_by(300, n => 100 + 20 * (n / 3) + [0, 3, 7][n % 3])
   runs = gather(points(pattern + [1, 12, 30, 1015]))

@@ -51,7 +51,8 @@ type Adder { scale: Scale, known: Map<(Extras, Extras), Extras> = Map(), runs_he
 const max_runs_held = 1 << 18
 
 fn Adder.sum(edit self, a: Extras, b: Extras) -> Extras {
-  if a.size * b.size <= 1 { return @scale.sum(a, b) }
+  is_cheap = a is [x] and b is [y] and (x.stride == y.stride or min(x.stride, y.stride) == 0)
+  if is_cheap { return @scale.sum(a, b) }
   if @runs_held > max_runs_held { self = Adder { scale: @scale } }
 
   @known.get_or_insert_by((a, b), () => {

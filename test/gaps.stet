@@ -124,6 +124,16 @@ fn check_bushy_trees() -> Bool {
   answer("bushy trees", shapes, exactly(million)) is some(:grown(1_000_000, _))
 }
 
+// Their sizes have half a million gaps, but only one run for each remainder of the smaller step.
+fn check_large_steps() -> List<Bool> {
+  both = Shape { label: "A", rules: chain("A", 779).rules + [rule("A", 1224, ["A"])] }
+  beside = [tree("A", 779), chain("B", 1224)]
+  [
+    answer("two large steps", [both], exactly(million)) is some(:grown(1_000_000, _)),
+    answer("two large loops", beside, exactly(million)) is some(:grown(1_000_000, _)),
+  ]
+}
+
 // One or two loops, one of which may be a long ring, beside some optional parts. The sizes of all
 // of them are unrelated.
 fn random_shapes(edit rng: Rng) -> List<Shape> {
@@ -188,6 +198,7 @@ fn main() -> u8 {
     + check_tree_beside_chain()
     + check_ring()
     + [check_bushy_trees()]
+    + check_large_steps()
     + List.filled_by(100, seed => check_random(seed))
   Console.print("{passed.count(each => each)} of {passed.size} ranges passed")
   if passed.has(false) { 1 } else { 0 }
