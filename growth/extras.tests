@@ -1,3 +1,6 @@
+import random
+import ./plain_runs { numbers_in, random_run }
+
 type Small = Int where 0 <= it <= 20
 type Width = Int where 0 <= it <= 4
 
@@ -45,4 +48,24 @@ test "sums of sets meet the same targets as sums of plain numbers" (
   wide = totals.map(total => i128(total))
   expect scale.nearest_below(three) == wide.filter(total => total < target.least).max()
   expect scale.nearest_above(three) == wide.filter(total => total > target.most).min()
+}
+
+test "sums of long runs meet the same targets as plain numbers" (seed: Int, width: Width) {
+  var rng = random.new(seed)
+  least = 1 + rng.below(900)
+  scale = Scale.new(Target { least, most: least + width })
+  var total = just(0), is_made = List.filled_by(least + width + 1, number => number == 0)
+  for _ in 0..3 {
+    runs = List.filled_by(1 + rng.below(3), _ => random_run(edit rng, width + 1))
+    total = scale.sum(total, scale.union(runs.map(run => [run])))
+    numbers = numbers_in(runs)
+    is_made = List.filled_by(is_made.size, at => {
+      numbers.any(number => number <= at and is_made[at - number])
+    })
+  }
+
+  for at in 0..=least {
+    expect scale.can_meet(Target { least: at, most: at + width }, total, just(0))
+      == is_made[at..=at + width].has(true)
+  }
 }
