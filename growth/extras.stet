@@ -27,8 +27,8 @@ pub fn Scale.union(self, parts: [Extras]) -> Extras {
 
 // Each number of one set added to each of the other.
 pub fn Scale.sum(self, a: Extras, b: Extras) -> Extras {
-  if only_number(a) is some(number) { return @shifted(b, number) }
-  if only_number(b) is some(number) { return @shifted(a, number) }
+  if only_number(a) is some(number) { return @shifted(copy b, number) }
+  if only_number(b) is some(number) { return @shifted(copy a, number) }
 
   var runs = Extras(), kept = a.size + b.size
   for x in a {
@@ -65,9 +65,9 @@ fn Scale.shifted(self, take runs: Extras, number: i128) -> Extras {
   runs
 }
 
-// These two add to a set that's known to have each of its numbers plus `step`. A run that's long
-// enough meets its own shifted copy, and so goes on forever.
-pub fn Scale.extend_long_runs(self, take runs: Extras, step: i128) -> Extras {
+// Adds to a set that's known to have each of its numbers plus `step`. A run that's long enough
+// meets its own shifted copy, and so goes on forever.
+pub fn Scale.extend_long_runs(self, edit runs: Extras, step: i128) {
   for edit run in runs {
     if run.end() >= @least { continue }
     if run.stride == 0 {
@@ -77,14 +77,14 @@ pub fn Scale.extend_long_runs(self, take runs: Extras, step: i128) -> Extras {
     }
   }
 
-  @tidy(runs, runs.size)
+  runs = @tidy(runs, runs.size)
 }
 
-// Each block of a short run begins a run of its own.
-pub fn Scale.repeat_short_runs(self, runs: Extras, step: i128, most_blocks: Int) -> Extras {
+// Adds to the same kind of set, by making each block of a short run begin a run of its own.
+pub fn Scale.repeat_short_runs(self, edit runs: Extras, step: i128, most_blocks: Int) {
   laps = Run { first: 0, last: round_up(@least, step), stride: step, width: 0 }
   short = runs.filter(run => run.block_count() <= most_blocks)
-  @union([runs, @sum(short, [laps.filled(@longest_step)])])
+  runs = @union([runs, @sum(short, [laps.filled(@longest_step)])])
 }
 
 fn round_up(number: i128, step: i128) -> i128 { (number + step - 1) / step * step }

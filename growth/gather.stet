@@ -12,11 +12,12 @@ pub fn join(take runs: List<Run>, longest_step: i128) -> List<Run> {
     for edit run in runs { run.stride = stride }
   }
 
-  var lines = join_lines(runs.filter(run => run.stride > 0)).map(line => line.filled(longest_step))
+  var strided =
+    join_strided(runs.filter(run => run.stride > 0)).map(run => run.filled(longest_step))
   runs.retain(run => run.stride == 0)
-  runs.extend(lines.filter(line => line.stride == 0))
-  lines.retain(line => line.stride > 0)
-  join_blocks(runs, longest_step) + lines
+  runs.extend(strided.filter(run => run.stride == 0))
+  strided.retain(run => run.stride > 0)
+  join_blocks(runs, longest_step) + strided
 }
 
 // The stride of all the runs that have one, which is 0 if none has.
@@ -39,7 +40,7 @@ fn join_blocks(take blocks: List<Run>, longest_step: i128) -> List<Run> {
   joined
 }
 
-fn join_lines(runs: [Run]) -> List<Run> {
+fn join_strided(runs: [Run]) -> List<Run> {
   var phased = runs.map(run => (run.first % run.stride, run)), joined = List<Run>()
   phased.sort_by(((phase, run)) => (run.stride, phase, run.width, run.first))
   for at, (phase, next) in phased {

@@ -51,6 +51,8 @@ fn Reach.settle(edit self, plan: Plan, families: graph.Components, family: Size)
     var has_changed = false, gain: i128 = 0
     for member in members {
       var parts = @usable[member].map(index => @with_production(plan, index))
+
+      // The productions give all that they gave before, but not what the shortcuts added.
       if member == home { parts.push(@extras[home]) }
       next = @scale.union(parts)
       if next == @extras[member] { continue }
@@ -66,12 +68,10 @@ fn Reach.settle(edit self, plan: Plan, families: graph.Components, family: Size)
     }
 
     step = lap else continue
-    @extras[home] = @scale.extend_long_runs(@extras[home], step)
+    @scale.extend_long_runs(edit @extras[home], step)
 
     // This always brings the end near, but it can make a run for each number that a pass gains.
     // More passes often close those up, so it waits until they've cost as much.
-    if is_review and gain <= passes {
-      @extras[home] = @scale.repeat_short_runs(@extras[home], step, passes)
-    }
+    if is_review and gain <= passes { @scale.repeat_short_runs(edit @extras[home], step, passes) }
   }
 }
