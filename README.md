@@ -106,17 +106,27 @@ It refuses before it draws a number, with the first of these that applies:
 - If the range can be reached without another, a rule only fits if it isn't idle and that stays true.
 - If it can't, a placeholder still takes a rule that isn't idle, when one fits. When none does, it takes a shortest line of replacements to a rule that adds a node beyond the smallest size, and the other placeholders leave room for that. If several rules would do, they share the numbers by weight. Each such line brings the least size nearer, so growth ends. This stops as soon as the range can be reached without idle steps, but it doesn't always take the fewest possible.
 
-**What a range costs** depends on the gaps among the possible sizes that are wide enough to hold it. With g such gaps, each replacement takes work in proportion to g squared, until the least size is certain. There are at most `least_size / (budget - least_size + 1)`, so a wide range is cheap. Gaps that repeat every n sizes usually count as at most n.
+**What a range costs** depends on the gaps among each placeholder's possible sizes that are wide enough to hold the range. There are at most `least_size / (budget - least_size + 1)` of those, so a wide range is cheap. Gaps that repeat count about once, whatever their spacing, so a mix of trees, chains, rings and a few optional parts is quick, apart from the kinds in the second table. A range above the largest size is refused at once, and working out the sizes for any other is usually instant, even at 10^15.
 
 | Rules | Range | Time |
 |-|-|-|
 | The demo's quest | exactly 1,000 | 2 ms |
 | The demo's quest | 900,000 to 1,000,000, or exactly 1,000,000 | 1 to 2 s |
-| A tree whose sizes are all odd, and one optional node | exactly 1,000,000 | 1 s |
-| Branching loops that add 13 or 15 nodes, and leave dozens of gaps | exactly 10,000 | 1 to 3 s |
-| 40 optional parts, with unrelated sizes of up to 5,000 | exactly 50,000 | 10 s |
+| A tree that adds 12 nodes at each fork, with optional parts of 5, 7 and 11 | exactly 1,200,000 | 0.2 s |
+| A tree that adds 1 node at each fork, beside a chain that adds 100 | exactly 1,000,000 | 1 s |
+| A ring of 10,000 placeholders, which end with 1 or 2 nodes in turn | exactly 100,001 | 0.1 s |
 
-The last kind is the subset sum problem, and with larger parts it can take more time and memory than you have. A range above the largest size is refused at once. Any other call first works out the possible sizes. That's usually instant even at 10^15, but if a loop has both small and huge rules, it takes a pass over its rules for each node of the huge ones, up to the least size.
+**These grammars are still costly.** For the first five, a range that's wider than their gaps is quick.
+
+| Kind | Example | Range | Cost |
+|-|-|-|-|
+| Many optional parts of unrelated sizes. This is the subset sum problem, and larger parts can take more time and memory than you have | 40 parts of up to 5,000 nodes | exactly 50,000 | 5 s |
+| Branching or nested loops whose steps are large and unrelated | Two trees that add 779 and 1,224 nodes at each fork | exactly 1,000,000 | 20 s |
+| Thousands of open placeholders, each with a few sizes that are far apart | 10,000 plots of 0, 7 or 100 nodes | exactly 500,000 | 20 s |
+| A long ring or line whose endings have no short pattern, or break it | 3,000 placeholders, which end with 1 or 2 nodes at random | exactly 100,001 | 20 s, 3 GB |
+| A loop with both huge and small steps. It can take a pass over its rules for each node of the huge one | A chain whose step has 2^30 nodes, and one more that's optional | exactly 10^15 | over a minute |
+| A long line of placeholders that lead both ways | 20,000 of them | 80 to 100 | 40 s |
+| A long line of idle steps that the range needs, once the allowance is used up | A ring of 6,000, where only the last can make a node | 1 to 10 | 5 s, 2 GB |
 
 ## Leaving rules out
 To leave some rules out of one growth, put `without` and their names before `grow` or `grow_between`. With the grammar above:
@@ -182,4 +192,4 @@ The proof that `grow` never gets stuck rests on a check that's made each time a 
 - That a rule is only counted as idle if it could be repeated forever.
 - That `Grammar.new` ends without a panic, and gives `BadRule` for just the rules that have a mistake.
 - The wording of failures.
-- Time and memory, on graphs of a million nodes and on random grammars. REVIEWS.md has some simple grammars whose ranges take minutes.
+- Time and memory, on graphs of a million nodes, on random grammars, and on random mixes of trees, chains, rings and optional parts.
