@@ -49,12 +49,12 @@ type Answer = grown(Size, Size) | refused(Int, Int?)
 fn answer(name: Str, shapes: [Shape], request: Request) -> Answer? {
   tasks.isolated(limits, () => {
     grammar = grammar_of(shapes.map(shape => shape.label), shapes.flat_map(shape => shape.rules))
-    var rng = random.new(request.seed), drawn = 0
+    var rng = random.new(request.seed), has_drawn = false
     grown = grammar.grow_between(request.least_size, request.budget, () => {
-      drawn += 1
+      has_drawn = true
       rng.next()
     }) catch NoSizeInRange(gap) {
-      if drawn > 0 { panic("a number was drawn before the refusal") }
+      if has_drawn { panic("a number was drawn before the refusal") }
       return Answer.refused(gap.below, if gap.above is some(:exactly(size)) { size } else { none })
     }
 
