@@ -79,3 +79,24 @@ test "each of many heirs gets one copy, and so does each of theirs" {
   edges = grown.edges.map(edge => "{edge.from} {edge.label} {edge.to}")
   expect edges.sorted() == (incoming + outgoing).sorted()
 }
+
+test "a node that vanishes leaves a dead end, where its placeholder edge grew" (numbers: [u64; 4]) {
+  start: List<Part> = [
+    :node("mine", "Mine"),
+    :placeholder_node("shop", "Shop"),
+    :placeholder_edge("mine", "Route", "shop"),
+  ]
+
+  closed = NodeRule { name: "closed", replaces: "Shop", fragment: [], incoming: [], outgoing: [] }
+  sea: List<Part> = [:edge("from", "ship", "p"), :node("p", "Port"), :edge("p", "truck", "to")]
+  grammar =
+    Grammar.new(start, [closed], [EdgeRule { name: "sea", replaces: "Route", fragment: sea }])
+  var drawn = 0
+  grown = grammar.grow(5, () => {
+    drawn += 1
+    numbers[drawn - 1]
+  })
+
+  expect grown.nodes.map(node => node.label) == ["Mine", "Port"]
+  expect grown.edges.map(edge => "{edge.from} {edge.label} {edge.to}") == ["0 ship 1"]
+}

@@ -58,3 +58,12 @@ test "growth ends when the nodes are several idle steps away" (numbers: [u64; 5]
 
   expect uses(cycled(Grammar.new(parts(0, ["Hall"]), rules), 19, 20, 0, numbers), "room") == 10
 }
+
+test "the allowance within a range is the budget, unless the caller sets it" {
+  rules = [rule("again", "A", 0, ["A"]), rule("one", "A", 1, []), rule("two", "A", 2, [])]
+  grammar = Grammar.new(parts(0, ["A"]), rules)
+  (allowance, expected) =
+    each((none, "again again again two"), (Size.of(1), "again two"), (Size.of(0), "two"))
+  grown = grammar.grow_between(2, 3, () => 0, allowance)
+  expect grown.history.map(step => step.rule).join(" ") == expected
+}

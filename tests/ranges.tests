@@ -68,6 +68,41 @@ test "a range in a gap is refused with the sizes on each side" {
   expect attempt(odd_sizes(), huge, huge + 1) fails NumberDrawn {}
 }
 
+test "a draw that fails ends the growth, and the grammar can grow again" (seed: Int) {
+  grammar = chain()
+  var rng = random.new(seed), drawn = 0
+  expect grammar.grow_between(5, 5, () => {
+    drawn += 1
+    if drawn == 4 { fail NumberDrawn {} }
+    rng.next()
+  }) fails NumberDrawn {}
+
+  expect drawn == 4 and seeded(grammar, 5, 5, seed).nodes.size == 5
+}
+
+test "steps of 6, 9 and 20 have their last gap at 43" (seed: Int) {
+  steps = [6, 9, 20].map(nodes => rule("add {nodes}", "S", nodes, ["S"]))
+  grammar = Grammar.new(parts(0, ["S"]), [rule("stop", "S", 0, [])] + steps)
+  expect attempt(grammar, 43, 43) fails NoSizeInRange { below: 42, above: some(:exactly(44)), .. }
+  expect attempt(grammar, 22, 23) fails NoSizeInRange { below: 21, above: some(:exactly(24)), .. }
+  for size in 44..=100 { expect seeded(grammar, size, size, seed).nodes.size == size }
+}
+
+test "a short line that leads both ways has only odd sizes" (seed: Int) {
+  rules = [
+    rule("stop", "A", 1, []),
+    rule("A to B", "A", 1, ["B"]),
+    rule("B to A", "B", 1, ["A"]),
+    rule("B to C", "B", 1, ["C"]),
+    rule("C to B", "C", 1, ["B"]),
+  ]
+
+  grammar = Grammar.new(parts(0, ["A"]), rules)
+  expect attempt(grammar, 80, 80) fails NoSizeInRange { below: 79, above: some(:exactly(81)), .. }
+  grown = seeded(grammar, 80, 81, seed)
+  expect grown.nodes.size == 81 and grown.history.size == 81
+}
+
 test "a range above the largest size is refused with none above" {
   (least_size, budget) = each((9, 20), (huge, huge), (9, Int.max_value()))
   expect attempt(village(), least_size, budget) fails NoSizeInRange { below: 8, above: none, .. }

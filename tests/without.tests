@@ -201,3 +201,20 @@ test "a list can leave a rule that needs exactly 2^56 nodes" {
     ..,
   }
 }
+
+test "a rule can become too large only with a second list" {
+  (lower, upper) = (empty_rules(60)[..=30], empty_rules(60)[31..])
+  grammar = tower(60).without(lower)
+  expect grammar.largest_size() == :exactly(1 << 60)
+  expect grammar.without(upper) fails BadRule { rule: "double 57", mistake: :too_large }
+  expect grammar.without(upper + ["double 57"]).largest_size() == :exactly(1)
+}
+
+test "an unknown name is refused first, then a rule that's too large, then a stuck start" {
+  names = empty_rules(60) + ["small", "big"]
+  expect tower(60).without(names + ["tiny"]) fails UnknownRule { name: "tiny" }
+  expect tower(60).without(names) fails BadRule { rule: "double 57", mistake: :too_large }
+  expect tower(60).without(names + ["double 57"]) fails NeverFinishes {
+    placeholders: [:node("P"), :node("D58"), :node("D57"), :node("D59"), :node("D60")],
+  }
+}
