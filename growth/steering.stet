@@ -1,12 +1,11 @@
 // Steers a derivation until it's certain to reach a least size. From there, any that fits the
-// budget will do.
+// budget will do. The choices until then are made in ranges/, which guide.stet introduces.
 import ./derivation { BudgetTooSmall, Progress, Room, Step, is_complete, nodes_made }
-import ./extras { Target }
 import ./largest { Largest }
-import ./outlook { Outlook }
-import ./overdraft { Overdraft }
 import ./plan { Plan }
-import ./reach { Reach }
+import ./ranges/guide { Guide }
+import ./ranges/outlook { Outlook }
+import ./ranges/sets/extras { Target }
 
 pub data EmptyRange { least_size: Int, budget: Int }
 
@@ -34,12 +33,6 @@ NoSizeInRange is Shown {
     "no graph has a size {range}: the nearest below is {@below}, and {above}"
   }
 }
-
-// `outlook` counts on any number of idle steps. `after_idle` is made when the allowance is used up.
-type Guide { start: Size, outlook: Outlook, after_idle: AfterIdle? = none }
-
-// `outlook` counts on no idle steps. The overdraft is used until that can meet the target.
-type AfterIdle { outlook: Outlook, overdraft: Overdraft }
 
 // Like `derive`, with at least `least_size` nodes. `largest` is the most that `start` can make.
 pub fn derive_between<E>(
@@ -72,12 +65,11 @@ pub fn derive_between<E>(
       fail NoSizeInRange { least_size, budget, below, above: none }
     }
 
-    outlook = Outlook.new(Reach.new(plan, start, whole, :allowed), progress.open)
-    if not outlook.can_meet(whole) {
-      fail refusal(outlook, least_size, budget, plan.smallest_with(start))
+    var guide = Guide.new(plan, start, progress.open, whole)
+    if not guide.outlook.can_meet(whole) {
+      fail refusal(guide.outlook, least_size, budget, plan.smallest_with(start))
     }
 
-    var guide = Guide { start, outlook }
     while target_of(progress, least_size, budget) is some(target) {
       pick = progress.pick(draw())
       production = guide.choose(plan, progress, pick, target, draw())
@@ -86,38 +78,6 @@ pub fn derive_between<E>(
   }
 
   progress.finish(plan, proof_only(start), proof_only(budget), draw)
-}
-
-fn Guide.choose(
-  edit self,
-  plan: Plan,
-  progress: Progress,
-  pick: Size,
-  target: Target,
-  number: u64,
-) -> Size {
-  placeholder = progress.open[pick].placeholder
-  if progress.room.idle_steps > 0 {
-    return @outlook.choose(plan, pick, placeholder, target, number)
-  }
-
-  if @after_idle is none {
-    @after_idle = AfterIdle {
-      outlook: Outlook.new(Reach.new(plan, @start, target, :forbidden), progress.open),
-      overdraft: Overdraft.new(progress.open.size),
-    }
-  }
-
-  // Once the target can be met without idle steps it stays so, and the rest needn't be kept up.
-  edit after = @after_idle else panic("it was just made")
-  if after.outlook.can_meet(target) {
-    return after.outlook.choose(plan, pick, placeholder, target, number)
-  }
-
-  production = after.overdraft.choose(plan, edit @outlook, pick, placeholder, target, number)
-  after.outlook.open.swap_remove(pick)
-  after.outlook.add_holes(plan, production)
-  production
 }
 
 // The extra nodes that are still wanted, or none once the least size is certain.

@@ -1,8 +1,8 @@
 import random
-import ./plain { plain_sizes, random_plan }
-import ./run { Run, block }
-import ./samples { production }
-import ./sizes { Production }
+import ../plain { plain_sizes, random_plan }
+import ../samples { production }
+import ../sizes { Production }
+import ./sets/run { Run, block }
 
 // Placeholder 0 is the start, which holds a single placeholder 1.
 fn reach_of(productions: [Production], least: Int, most: Int) -> Reach {

@@ -1,9 +1,9 @@
 // Follows a derivation, and knows which productions leave its target within reach.
-import ./derivation { Opening }
-import ./extras { Extras, Target, just }
+import ../derivation { Opening }
+import ../plan { Plan }
 import ./offer { Offer }
-import ./plan { Plan }
 import ./reach { Reach }
+import ./sets/extras { Extras, Target, just }
 import ./tally { Tally }
 
 // `open` has what each open placeholder can add, in the same order as the derivation has them.

@@ -1,6 +1,6 @@
 // Finds a number of nodes that a placeholder can add again and again.
 import graph
-import ./plan { Plan }
+import ../plan { Plan }
 
 // A line of replacements that has come to a placeholder, and the extra nodes that it has added.
 type Trail { nodes: i128, placeholder: Size }

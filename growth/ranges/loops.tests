@@ -1,5 +1,5 @@
-import ./samples { production }
-import ./sizes { Production }
+import ../samples { production }
+import ../sizes { Production }
 
 // The loop of placeholder 0, if each placeholder can also vanish.
 fn first_loop(productions: [Production]) -> i128? {

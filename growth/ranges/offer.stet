@@ -1,7 +1,7 @@
 // Chooses among one placeholder's productions, by what each of them can still add up to.
-import ./extras { Extras }
-import ./plan { Plan }
-import ./shares { Shares }
+import ../plan { Plan }
+import ../shares { Shares }
+import ./sets/extras { Extras }
 
 // Productions with the same outcome fit or don't fit together, so a long list of names costs no
 // more than one rule. `menus` has the shares for each pattern of fitting outcomes that has come up.

@@ -5,11 +5,11 @@
 // hands that debt down, one level at each step, until a production with a cost pays it. The outlook
 // counts on that, so there are never more debts than the target has room for, and they all get
 // paid.
-import ./extras { Extras, Target, just }
+import ../plan { Plan }
 import ./offer { Offer }
 import ./outlook { Outlook }
-import ./plan { Plan }
 import ./reach { Reach }
+import ./sets/extras { Extras, Target, just }
 
 // A debt of depth n is paid after at most n productions that cost no nodes.
 type Debt = Size?

@@ -1,8 +1,8 @@
 // Works out every number of extra nodes that each placeholder can make, as far as a target needs.
 import graph
-import ./extras { Extras, Scale, Target, first_from, just }
+import ../plan { Plan }
 import ./loops { shortest_loop }
-import ./plan { Plan }
+import ./sets/extras { Extras, Scale, Target, first_from, just }
 
 pub type IdleSteps = allowed | forbidden
 

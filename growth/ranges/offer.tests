@@ -1,6 +1,6 @@
-import ./extras { just }
-import ./samples { production }
-import ./sizes { Production }
+import ../samples { production }
+import ../sizes { Production }
+import ./sets/extras { just }
 
 test "the productions that fit share the numbers by weight, in their order" {
   heavy = Production { ..production(0, 2, []), weight: 2 }

@@ -1,5 +1,5 @@
 // Keeps the sum of a list of sets up to date as the list changes.
-import ./extras { Extras, Scale, just }
+import ./sets/extras { Extras, Scale, just }
 
 // A binary tree, in which node n is the sum of nodes 2n and 2n + 1. The list is at the start of its
 // second half, and the leaves after that add nothing.

@@ -1,6 +1,6 @@
-import ./extras { Target }
-import ./plain_runs { numbers_in }
-import ./samples { Few }
+import ../samples { Few }
+import ./sets/extras { Target }
+import ./sets/plain_runs { numbers_in }
 
 type Change = push(Few, Few) | remove(u8) | set(u8, Few)
 
