@@ -51,7 +51,7 @@ type Adder { scale: Scale, known: Map<(Extras, Extras), Extras> = Map(), runs_he
 const max_runs_held = 1 << 18
 
 fn Adder.sum(edit self, a: Extras, b: Extras) -> Extras {
-  is_cheap = a is [x] and b is [y] and (x.stride == y.stride or min(x.stride, y.stride) == 0)
+  is_cheap = a is [x] and b is [y] and (x.stride == y.stride or x.is_single() or y.is_single())
   if is_cheap { return @scale.sum(a, b) }
   if @runs_held > max_runs_held { self = Adder { scale: @scale } }
 

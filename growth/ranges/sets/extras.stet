@@ -52,15 +52,11 @@ pub fn Scale.sum(self, a: Extras, b: Extras) -> Extras {
 const many_runs = 32
 
 fn only_number(runs: Extras) -> i128? {
-  if runs is [run] and run.first == run.end() { run.first } else { none }
+  if runs is [run] and run.is_single() and run.width == 0 { run.first } else { none }
 }
 
 fn Scale.shifted(self, take runs: Extras, number: i128) -> Extras {
-  for edit run in runs {
-    run.first += number
-    run.last += number
-  }
-
+  for edit run in runs { run = run.shifted(number) }
   @trim(edit runs)
   runs
 }
@@ -70,7 +66,7 @@ fn Scale.shifted(self, take runs: Extras, number: i128) -> Extras {
 pub fn Scale.extend_long_runs(self, edit runs: Extras, step: i128) {
   for edit run in runs {
     if run.end() >= @least { continue }
-    if run.stride == 0 {
+    if run.is_single() {
       if run.width + @longest_step >= step { run.width = @least - run.first }
     } else if run.block_count() >= step / gcd(step, run.stride) {
       run.last += round_up(@least - run.last, run.stride)
@@ -167,12 +163,12 @@ fn Scale.trim(self, edit runs: List<Run>) {
   // One block often reaches all the way there, and then nothing that begins in it is needed.
   var cut = end
   for run in runs {
-    if run.stride == 0 and run.end() >= end { cut = min(cut, run.first) }
+    if run.is_single() and run.end() >= end { cut = min(cut, run.first) }
   }
 
   runs.retain(run => run.first <= cut)
   for edit run in runs {
     run = (run.up_to(cut) else panic("it begins by the cut")).filled(@longest_step)
-    if run.stride == 0 { run.width = min(run.width, end - run.first) }
+    if run.is_single() { run.width = min(run.width, end - run.first) }
   }
 }

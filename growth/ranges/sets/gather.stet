@@ -2,28 +2,36 @@
 // rules don't always show it.
 import ./run { Run, block }
 
-// Joins the runs that are stretches of the same longer run, and the single blocks that are within
+// Joins the runs that are pieces of the same longer run, and the single blocks that are within
 // `longest_step` of each other. That takes little more than a sort.
 pub fn join(take runs: List<Run>, longest_step: i128) -> List<Run> {
   if runs.size < 2 { return runs }
 
-  // If there's only one stride, the single blocks can be stretches of its runs too.
-  if only_stride(runs) is some(stride) {
-    for edit run in runs { run.stride = stride }
+  shared_stride = only_stride(runs)
+  if shared_stride == 0 { return join_blocks(runs, longest_step) }
+
+  // If there's only one stride, the single blocks can be pieces of its runs too.
+  if shared_stride is some(stride) {
+    return join_all(runs.map(run => piece_of(run, stride)), [], longest_step)
   }
 
-  var strided =
-    join_strided(runs.filter(run => run.stride > 0)).map(run => run.filled(longest_step))
-  runs.retain(run => run.stride == 0)
-  runs.extend(strided.filter(run => run.stride == 0))
-  strided.retain(run => run.stride > 0)
-  join_blocks(runs, longest_step) + strided
+  pieces = runs.filter_map(run => if run.is_single() { none } else { piece_of(run, run.stride) })
+  runs.retain(run => run.is_single())
+  join_all(pieces, runs, longest_step)
+}
+
+fn join_all(take pieces: List<Piece>, take singles: List<Run>, longest_step: i128) -> List<Run> {
+  var joined = join_pieces(pieces)
+  for edit run in joined { run = run.filled(longest_step) }
+  singles.extend(joined.filter(run => run.is_single()))
+  joined.retain(run => not run.is_single())
+  join_blocks(singles, longest_step) + joined
 }
 
 // The stride of all the runs that have one, which is 0 if none has.
 pub fn only_stride(runs: [Run]) -> i128? {
-  stride = runs.first_where(run => run.stride > 0)?.stride else 0
-  if runs.all(run => run.stride == 0 or run.stride == stride) { stride } else { none }
+  stride = runs.first_where(run => not run.is_single())?.stride else 0
+  if runs.all(run => run.is_single() or run.stride == stride) { stride } else { none }
 }
 
 fn join_blocks(take blocks: List<Run>, longest_step: i128) -> List<Run> {
@@ -40,34 +48,41 @@ fn join_blocks(take blocks: List<Run>, longest_step: i128) -> List<Run> {
   joined
 }
 
-fn join_strided(runs: [Run]) -> List<Run> {
-  var phased = runs.map(run => (run.first % run.stride, run)), joined = List<Run>()
-  phased.sort_by(((phase, run)) => (run.stride, phase, run.width, run.first))
-  for at, (phase, next) in phased {
-    is_in_step = at > 0 and phased[at - 1].0 == phase
-    if is_in_step and edit joined.last() is some(run) and continues(run, next) {
-      run.last = max(run.last, next.last)
+// An endless row of evenly spaced blocks, one of which begins at `phase`.
+data Track { stride: i128, phase: i128, width: i128 }
+
+// The blocks of a track that begin from `first` to `last`.
+data Piece { track: Track, first: i128, last: i128 }
+
+fn piece_of(run: Run, stride: i128) -> Piece {
+  track = Track { stride, phase: run.first % stride, width: run.width }
+  Piece { track, first: run.first, last: run.last }
+}
+
+fn join_pieces(take pieces: List<Piece>) -> List<Run> {
+  pieces.sort_by(piece => (piece.track.stride, piece.track.phase, piece.track.width, piece.first))
+  var joined = List<Run>()
+  for at, Piece { track, first, last } in pieces {
+    is_on_track = at > 0 and pieces[at - 1].track == track
+    if is_on_track and edit joined.last() is some(run) and first - run.last <= track.stride {
+      run = Run.new(run.first, max(run.last, last), track.stride, track.width)
     } else {
-      joined.push(next)
+      joined.push(Run.new(first, last, track.stride, track.width))
     }
   }
 
   joined
 }
 
-fn continues(run: Run, next: Run) -> Bool {
-  run.stride == next.stride and run.width == next.width and next.first - run.last <= run.stride
-}
-
 // Moves single blocks into runs. The blocks are all apart, and the single ones are in order.
 pub fn gather(take runs: List<Run>) -> List<Run> {
-  var gathered = runs.filter(run => run.stride > 0), singles = runs
-  singles.retain(run => run.stride == 0)
+  var gathered = runs.filter(run => not run.is_single()), singles = runs
+  singles.retain(run => run.is_single())
   if not gathered.is_empty() {
     // A coarser run could take every few blocks of a finer one, and leave that in pieces.
     gathered.sort_by(run => run.stride)
     var loose = Set.of(singles)
-    for edit run in gathered { lengthen(edit run, edit loose) }
+    for edit run in gathered { run = lengthened(run, run.stride, edit loose) }
     singles.retain(each => loose.has(each))
   }
 
@@ -75,26 +90,25 @@ pub fn gather(take runs: List<Run>) -> List<Run> {
   while likely_stride(singles) is some(stride) {
     fewer = runs_of(singles, stride)
     if 4 * fewer.size > singles.size { break }
-    gathered.extend(fewer.filter(run => run.stride > 0))
-    singles = fewer.filter(run => run.stride == 0)
+    gathered.extend(fewer.filter(run => not run.is_single()))
+    singles = fewer.filter(run => run.is_single())
   }
 
   gathered + singles
 }
 
-// Moves into a run the loose blocks that carry it on, at either end.
-fn lengthen(edit run: Run, edit loose: Set<Run>) {
-  while loose.swap_remove(block(run.first - run.stride, run.width)) { run.first -= run.stride }
-  while loose.swap_remove(block(run.last + run.stride, run.width)) { run.last += run.stride }
+// Moves into a run the loose blocks that carry it on by this stride, at either end.
+fn lengthened(run: Run, stride: i128, edit loose: Set<Run>) -> Run {
+  var first = run.first, last = run.last
+  while loose.swap_remove(block(first - stride, run.width)) { first -= stride }
+  while loose.swap_remove(block(last + stride, run.width)) { last += stride }
+  Run.new(first, last, stride, run.width)
 }
 
 fn runs_of(singles: [Run], stride: i128) -> List<Run> {
   var loose = Set.of(singles), runs = List<Run>()
   for single in singles {
-    if not loose.swap_remove(single) { continue }
-    var run = Run { ..single, stride }
-    lengthen(edit run, edit loose)
-    runs.push(if run.first == run.last { single } else { run })
+    if loose.swap_remove(single) { runs.push(lengthened(single, stride, edit loose)) }
   }
 
   runs

@@ -1,20 +1,32 @@
 // Evenly spaced blocks of numbers, such as 0 to 2, 10 to 12 and 20 to 22.
 
 // The blocks begin a `stride` apart, from `first` to `last`, and each ends `width` after it begins.
-// A single block has a stride of 0.
+// A single block always has a stride of 0, so equal runs are written in the same way.
 pub data Run { first: i128, last: i128, stride: i128, width: i128 }
+  where (stride == 0) == (first == last)
 
 pub fn block(first: i128, width: i128) -> Run { Run { first, last: first, stride: 0, width } }
+
+// The stride is dropped if there's only one block.
+pub fn Run.new(first: i128, last: i128, stride: i128, width: i128) -> Run {
+  Run { first, last, stride: if first == last { 0 } else { stride }, width }
+}
+
+pub fn Run.is_single(self) -> Bool { @stride == 0 }
 
 pub fn Run.end(self) -> i128 { @last + @width }
 
 pub fn Run.block_count(self) -> i128 {
-  if @first == @last { 1 } else { (@last - @first) / @stride + 1 }
+  if @is_single() { 1 } else { (@last - @first) / @stride + 1 }
+}
+
+pub fn Run.shifted(self, distance: i128) -> Run {
+  Run { ..self, first: @first + distance, last: @last + distance }
 }
 
 // Makes one block of them all, unless the step from each to the next is longer than `longest_step`.
 pub fn Run.filled(self, longest_step: i128) -> Run {
-  has_gaps = @first < @last and @stride - @width > longest_step
+  has_gaps = not @is_single() and @stride - @width > longest_step
   if has_gaps { self } else { block(@first, @end() - @first) }
 }
 
@@ -26,13 +38,14 @@ pub fn Run.from(self, least: i128) -> Run? {
 
   // Dividing an i128 is slow, and the next block usually does.
   strides = if short_by <= @stride { 1 } else { (short_by - 1) / @stride + 1 }
-  Run { ..self, first: @first + strides * @stride }
+  Run.new(@first + strides * @stride, @last, @stride, @width)
 }
 
 // The blocks that begin at `most` or earlier.
 pub fn Run.up_to(self, most: i128) -> Run? {
   if @first > most { return none }
-  if @last <= most { self } else { Run { ..self, last: most - (most - @first) % @stride } }
+  if @last <= most { return self }
+  Run.new(@first, most - (most - @first) % @stride, @stride, @width)
 }
 
 pub fn Run.first_from(self, least: i128) -> i128? { max((try @from(least)).first, least) }

@@ -42,3 +42,8 @@ test "a run knows its nearest numbers to any other" (seed: Int) {
     expect run.last_up_to(at) == numbers.last_where(number => number <= at)
   }
 }
+
+test "a run that's cut down to one block is the same as that block" {
+  run = Run { first: 0, last: 20, stride: 10, width: 2 }
+  expect run.from(13) == block(20, 2) and run.up_to(9) == block(0, 2)
+}

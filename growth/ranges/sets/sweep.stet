@@ -58,7 +58,8 @@ fn Sweep.take_block(edit self) {
 // A coarse run whose blocks are all in the finest one's would only break up its pattern.
 fn Sweep.pass_covered_blocks(edit self) {
   if @started.size < 2 { return }
-  finest = @started.unordered().min_by(run => run.stride) else panic("there are some")
+  finest =
+    @started.unordered().min_by(run => (run.is_single(), run.stride)) else panic("there are some")
   rest = @started.unordered().filter_map(run => {
     if falls_within(run, finest) { run.from(finest.end() + 1) } else { run }
   })
@@ -66,10 +67,10 @@ fn Sweep.pass_covered_blocks(edit self) {
   @started = Heap.of(rest, is_earlier)
 }
 
-// Whether each block of a coarser run is inside a block of the finer one, for as long as that
-// lasts.
+// Whether each block of a coarser run, or a single block, is inside a block of the finer run for as
+// long as that lasts.
 fn falls_within(coarse: Run, fine: Run) -> Bool {
-  coarse.stride > fine.stride
+  coarse.stride != fine.stride
     and coarse.stride % fine.stride == 0
     and fine.from(coarse.first + coarse.width) is some(rest)
     and rest.first <= coarse.first
@@ -82,9 +83,13 @@ fn Sweep.best_stretch(self) -> Stretch? {
   start = max(first.first, @reached())
   var end = @waiting.last()?.first else first.last
   for run in @started.unordered() { end = min(end, run.last) }
-  if @started.unordered().all(run => end - start <= laps_to_take * run.stride) { return none }
+  if not @started.unordered()
+      .any(run => not run.is_single() and laps_to_take * run.stride < end - start) {
+    return none
+  }
 
-  runs = @started.unordered().sorted_by(run => run.stride)
+  var runs = @started.unordered().filter(run => not run.is_single())
+  runs.sort_by(run => run.stride)
   var ends = List.filled(runs.size, end)
   for at in reverse 1..runs.size { ends[at - 1] = min(ends[at], runs[at].first) }
 
@@ -121,7 +126,7 @@ fn Sweep.skip(edit self, stretch: Stretch) {
       @done.push(Run { ..each, last: each.first + stretch.period + skipped - stride, stride })
     }
 
-    @done.push(block(open.first + skipped, open.width))
+    @done.push(open.shifted(skipped))
   }
 
   @started = Heap.of(@started.unordered().filter_map(run => run.from(@reached() + 1)), is_earlier)
@@ -136,7 +141,7 @@ fn shortest_repeat(blocks: [Run], period: i128) -> (Size, i128) {
   for count in 1..blocks.size {
     stride = blocks[count].first - blocks[0].first
     if blocks.size % count != 0 or stride * (blocks.size / count) != period { continue }
-    next_laps = blocks[..blocks.size - count].map(each => block(each.first + stride, each.width))
+    next_laps = blocks[..blocks.size - count].map(each => each.shifted(stride))
     if next_laps == blocks[count..] { return (count, stride) }
   }
 
