@@ -89,8 +89,8 @@ fn target_of(progress: Progress, least_size: Int, budget: Int) -> Target? {
 
 fn refusal(outlook: Outlook, least_size: Int, budget: Int, smallest: Int) -> NoSizeInRange {
   (scale, extras) = (outlook.reach.scale, outlook.open.total())
-  below = scale.nearest_below(extras) else panic("the smallest size is below the range")
-  next = scale.nearest_above(extras) else panic("the largest size isn't below the range")
+  below = scale.last_below(extras) else panic("the smallest size is below the range")
+  next = scale.first_reaching(extras) else panic("the largest size isn't below the range")
   above: Count = if Int.of(smallest + next) is some(size) { :exactly(size) } else { :too_large }
   NoSizeInRange { least_size, budget, below: Int(smallest + below), above }
 }

@@ -84,5 +84,5 @@ test "a long loop whose side closes its gaps is followed until it has" {
 
 test "a loop that repeats a short run is followed to any size" {
   reach = with_tower([production(1, 1000, [1]), production(1, 0, [6])], 2, far)
-  expect reach.scale.nearest_below(reach.extras[0]) == far - 1000 + 32
+  expect reach.scale.last_below(reach.extras[0]) == far - 1000 + 32
 }

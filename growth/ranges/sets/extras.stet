@@ -1,13 +1,25 @@
 // Sets of the numbers of nodes that something can add to its smallest size. They're kept only as
 // exactly as one range needs, which usually takes a few runs however large the range's sizes are.
-import ./gather { gather, join, only_stride }
+//
+// This is the way into the folder, which only ranges use. A set is a list of runs (run.stet). Each
+// new one is trimmed and then divided, by these steps:
+//
+//   Step             In             What it does                  It leaves the runs
+//   trim             this file      drops what isn't needed       in their order, overlaps and all
+//   join_neighbors   join.stet      joins what's plainly one run  perhaps overlapping
+//   remove_overlaps  sweep.stet     goes through all the blocks   apart, and in order
+//   find_strides     strides.stet   moves blocks into runs        apart, in no order
+//
+// The last two are costly, and division.stet decides when to take them. Only `trim` drops numbers.
+import ./division { Source, divide }
+import ./join { join_neighbors }
 import ./run { Run, block, gcd }
-import ./sweep { separate }
+import ./sweep { remove_overlaps }
 
 // How many more extra nodes are wanted. Spending some lowers both ends, so its width never changes.
 pub data Target { least: Int, most: Int } where least <= most
 
-// The runs may overlap, and the same set can be divided into runs in several ways.
+// The runs may overlap, and are in no order. The same set can be divided into runs in several ways.
 pub type Extras = List<Run>
 
 pub fn just(number: Int) -> Extras { [block(number, 0)] }
@@ -22,7 +34,7 @@ pub fn Scale.new(target: Target) -> Scale {
 }
 
 pub fn Scale.union(self, parts: [Extras]) -> Extras {
-  @tidy(parts.flat_map(part => part), parts.map(part => part.size).max() else 0)
+  @set_of(parts.flat_map(part => part), :union(parts.map(part => part.size).max() else 0))
 }
 
 // Each number of one set added to each of the other.
@@ -36,20 +48,14 @@ pub fn Scale.sum(self, a: Extras, b: Extras) -> Extras {
 
     // Most pairs overlap, and keeping them all to the end would take quadratic memory.
     if runs.size > 2 * kept {
-      runs = @joined(runs)
+      @trim(edit runs)
+      runs = join_neighbors(runs, @longest_step)
       kept = max(kept, runs.size)
     }
   }
 
-  if min(a.size, b.size) >= many_runs {
-    @divided_anew(@joined(runs))
-  } else {
-    @tidy(runs, max(a.size, b.size))
-  }
+  @set_of(runs, :sum(a.size, b.size))
 }
-
-// Adding two sets of this many runs costs about as much as dividing their sum anew.
-const many_runs = 32
 
 fn only_number(runs: Extras) -> i128? {
   if runs is [run] and run.is_single() and run.width == 0 { run.first } else { none }
@@ -73,7 +79,7 @@ pub fn Scale.extend_long_runs(self, edit runs: Extras, step: i128) {
     }
   }
 
-  runs = @tidy(runs, runs.size)
+  runs = @set_of(runs, :union(runs.size))
 }
 
 // Adds to the same kind of set, by making each block of a short run begin a run of its own.
@@ -99,17 +105,18 @@ pub fn Scale.can_meet(self, target: Target, a: Extras, b: Extras) -> Bool {
 
 // How much a set has gained since it was `earlier`, which is 0 if it's no more use to the target.
 pub fn Scale.gain(self, earlier: Extras, later: Extras) -> i128 {
-  (before, after) = (separate(earlier, @longest_step), separate(later, @longest_step))
-  is_nearer = @nearest_above(before) != @nearest_above(after)
+  (before, after) = (remove_overlaps(earlier, @longest_step), remove_overlaps(later, @longest_step))
+  is_nearer = @first_reaching(before) != @first_reaching(after)
   @count_below(after) - @count_below(before) + if is_nearer { 1 } else { 0 }
 }
 
-// The numbers on each side of the scale's own target, for a set that doesn't meet it.
-pub fn Scale.nearest_below(self, runs: Extras) -> i128? {
+// The largest number below the scale's own target. It's exact if the set doesn't meet the target.
+pub fn Scale.last_below(self, runs: Extras) -> i128? {
   runs.filter_map(run => run.last_up_to(i128(@least) - 1)).max()
 }
 
-pub fn Scale.nearest_above(self, runs: Extras) -> i128? { first_from(runs, @least) }
+// The first number that isn't below the scale's own target, which may be in it or above it.
+pub fn Scale.first_reaching(self, runs: Extras) -> i128? { first_from(runs, @least) }
 
 pub fn first_from(runs: Extras, least: Int) -> i128? {
   var nearest: i128? = none
@@ -127,38 +134,14 @@ fn Scale.count_below(self, runs: Extras) -> i128 {
   })
 }
 
-// Makes a set from the runs that came of some others, the largest of which had `earlier_size`.
-// Dividing it anew costs many times more than joining its runs. So while they have only one stride,
-// that waits until their number passes a power of two.
-fn Scale.tidy(self, take runs: List<Run>, earlier_size: Size) -> Extras {
-  joined = @joined(runs)
-  var limit = 1
-  while limit < earlier_size { limit *= 2 }
-  if joined.size <= limit and only_stride(joined) is not none {
-    joined
-  } else {
-    @divided_anew(joined)
-  }
-}
-
-// Runs with one stride are the cheapest to add, so they're kept unless half as many would do.
-fn Scale.divided_anew(self, joined: Extras) -> Extras {
-  gathered = join(gather(separate(joined, @longest_step)), @longest_step)
-  if joined.size < 2 * gathered.size and only_stride(joined) is not none {
-    joined
-  } else {
-    gathered
-  }
-}
-
-fn Scale.joined(self, take runs: List<Run>) -> Extras {
+fn Scale.set_of(self, take runs: List<Run>, source: Source) -> Extras {
   @trim(edit runs)
-  join(runs, @longest_step)
+  divide(runs, @longest_step, source)
 }
 
 // Leaves out what the target doesn't need. A block in a longer run is kept whole.
 fn Scale.trim(self, edit runs: List<Run>) {
-  end = @nearest_above(runs) else return
+  end = @first_reaching(runs) else return
 
   // One block often reaches all the way there, and then nothing that begins in it is needed.
   var cut = end

@@ -46,8 +46,8 @@ test "sums of sets meet the same targets as sums of plain numbers" (
   if totals.any(total => target.least <= total <= target.most) { return }
   three = scale.sum(two, extras_of(scale, c))
   wide = totals.map(total => i128(total))
-  expect scale.nearest_below(three) == wide.filter(total => total < target.least).max()
-  expect scale.nearest_above(three) == wide.filter(total => total > target.most).min()
+  expect scale.last_below(three) == wide.filter(total => total < target.least).max()
+  expect scale.first_reaching(three) == wide.filter(total => total > target.most).min()
 }
 
 test "sums of long runs meet the same targets as plain numbers" (seed: Int, width: Width) {

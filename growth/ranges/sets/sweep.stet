@@ -4,7 +4,7 @@ import ./run { Run, block, gcd }
 
 // Returns the same numbers, with each step of up to `longest_step` filled in. The blocks of the
 // result are all further apart than that, and its runs are in the order that they begin.
-pub fn separate(take runs: List<Run>, longest_step: i128) -> List<Run> {
+internal fn remove_overlaps(take runs: List<Run>, longest_step: i128) -> List<Run> {
   runs.sort_by(run => -run.first)
   var sweep = Sweep { longest_step, waiting: runs }
   while sweep.next_start() is not none {
