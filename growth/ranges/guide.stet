@@ -6,7 +6,7 @@
 //
 // Sizes are counted here as extra nodes, beyond the smallest size. From the bottom up:
 // - sets/ has sets of such numbers, and their sums and unions.
-// - reach.stet works out the set that each placeholder can make, with the help of loops.stet.
+// - reach.stet works out the set that each placeholder can make, using loops.stet and review.stet.
 // - tally.stet keeps the sum of the open placeholders' sets.
 // - offer.stet picks by weight among the productions that fit.
 // - outlook.stet puts those three together, to follow a derivation and choose its productions.

@@ -2,6 +2,7 @@
 import graph
 import ../plan { Plan }
 import ./loops { shortest_loop }
+import ./review { Review }
 import ./sets/extras { Extras, Scale, Target, first_from, just }
 
 pub type IdleSteps = allowed | forbidden
@@ -41,37 +42,53 @@ pub fn Reach.with_production(self, plan: Plan, index: Size) -> Extras {
 fn Reach.settle(edit self, plan: Plan, families: graph.Components, family: Size) {
   members = families.members(family).map(member => Size(member))
   home = members[members.size - 1]
-  var passes = 0, next_review = 2, lap: i128? = none
+  var pass = 0, loop_nodes: i128? = none
   loop {
-    passes += 1
+    pass += 1
+    var review = Review.due_at(pass)
+    has_changed = @apply_productions(plan, members, home, edit review)
+    if not has_changed or review?.gain() == :nothing { return }
 
-    // A set can change without gaining, if it's just divided in a new way. Telling those apart is
-    // costly, so it's only done in a review, and only until a gain is seen to be large.
-    is_review = passes == next_review
-    var has_changed = false, gain: i128 = 0
-    for member in members {
-      var parts = @usable[member].map(index => @with_production(plan, index))
-
-      // The productions give all that they gave before, but not what the shortcuts added.
-      if member == home { parts.push(@extras[home]) }
-      next = @scale.union(parts)
-      if next == @extras[member] { continue }
-      has_changed = true
-      if is_review and gain <= passes { gain = max(gain, @scale.gain(@extras[member], next)) }
-      @extras[member] = next
+    if review is not none {
+      loop_nodes =
+        shortest_loop(plan, @usable, families, home, side => first_from(@extras[side], 1))
     }
 
-    if not has_changed or (is_review and gain == 0) { return }
-    if is_review {
-      next_review *= 2
-      lap = shortest_loop(plan, @usable, families, home, side => first_from(@extras[side], 1))
-    }
+    if loop_nodes is some(nodes) { @take_shortcuts(home, nodes, review) }
+  }
+}
 
-    step = lap else continue
-    @scale.extend_long_runs(edit @extras[home], step)
+// Makes one pass over a family, and returns whether any member's set changed.
+fn Reach.apply_productions(
+  edit self,
+  plan: Plan,
+  members: [Size],
+  home: Size,
+  edit review: Review?,
+) -> Bool {
+  var has_changed = false
+  for member in members {
+    var parts = @usable[member].map(index => @with_production(plan, index))
 
-    // This always brings the end near, but it can make a run for each number that a pass gains.
-    // More passes often close those up, so it waits until they've cost as much.
-    if is_review and gain <= passes { @scale.repeat_short_runs(edit @extras[home], step, passes) }
+    // The productions give all that they gave before, but not what the shortcuts added.
+    if member == home { parts.push(@extras[home]) }
+    next = @scale.union(parts)
+    if next == @extras[member] { continue }
+    has_changed = true
+    if edit review is some(under_way) { under_way.measure(@scale, @extras[member], next) }
+    @extras[member] = next
+  }
+
+  has_changed
+}
+
+// Adds what `home` can make by going again and again around a loop that adds `loop_nodes`.
+fn Reach.take_shortcuts(edit self, home: Size, loop_nodes: i128, review: Review?) {
+  @scale.extend_long_runs(edit @extras[home], loop_nodes)
+
+  // This always brings the end near, but it can make a run for each number that a pass gains. More
+  // passes often close those up, so it waits until they've cost as much.
+  if review is some(done) and done.gain() is :small {
+    @scale.repeat_short_runs(edit @extras[home], loop_nodes, done.most_blocks)
   }
 }

@@ -67,14 +67,14 @@ fn Scale.shifted(self, take runs: Extras, number: i128) -> Extras {
   runs
 }
 
-// Adds to a set that's known to have each of its numbers plus `step`. A run that's long enough
-// meets its own shifted copy, and so goes on forever.
-pub fn Scale.extend_long_runs(self, edit runs: Extras, step: i128) {
+// Adds to a set that's known to have each of its numbers plus `loop_nodes`. A run that's long
+// enough meets its own shifted copy, and so goes on forever.
+pub fn Scale.extend_long_runs(self, edit runs: Extras, loop_nodes: i128) {
   for edit run in runs {
     if run.end() >= @least { continue }
     if run.is_single() {
-      if run.width + @longest_step >= step { run.width = @least - run.first }
-    } else if run.block_count() >= step / gcd(step, run.stride) {
+      if run.width + @longest_step >= loop_nodes { run.width = @least - run.first }
+    } else if run.block_count() >= loop_nodes / gcd(loop_nodes, run.stride) {
       run.last += round_up(@least - run.last, run.stride)
     }
   }
@@ -83,10 +83,10 @@ pub fn Scale.extend_long_runs(self, edit runs: Extras, step: i128) {
 }
 
 // Adds to the same kind of set, by making each block of a short run begin a run of its own.
-pub fn Scale.repeat_short_runs(self, edit runs: Extras, step: i128, most_blocks: Int) {
-  laps = Run { first: 0, last: round_up(@least, step), stride: step, width: 0 }
+pub fn Scale.repeat_short_runs(self, edit runs: Extras, loop_nodes: i128, most_blocks: Int) {
+  multiples = Run.new(0, round_up(@least, loop_nodes), loop_nodes, 0)
   short = runs.filter(run => run.block_count() <= most_blocks)
-  runs = @union([runs, @sum(short, [laps.filled(@longest_step)])])
+  runs = @union([runs, @sum(short, [multiples.filled(@longest_step)])])
 }
 
 fn round_up(number: i128, step: i128) -> i128 { (number + step - 1) / step * step }

@@ -72,10 +72,11 @@ pub fn Run.each_sum(self, other: Run, longest_step: i128, add: fn(Run)) {
       (coarse, fine)
     }
 
-    lap = copied.copies_for(spread) * spread.stride
+    // Copies that are this far apart make one longer run.
+    period = copied.copies_for(spread) * spread.stride
     var offset = spread.first
-    while offset < spread.first + lap {
-      last = copied.last + spread.last - (spread.last - offset) % lap
+    while offset < spread.first + period {
+      last = copied.last + spread.last - (spread.last - offset) % period
       add(Run { first: copied.first + offset, last, stride: copied.stride, width })
       offset += spread.stride
     }
