@@ -47,9 +47,9 @@ pub type Replacement = assembly.Replacement
 pub type Grammar {
   whole: Frozen<Rulebook>,
   listed: Set<Text>,
-  usable: Frozen<Rulebook>,  // The rules that aren't listed, and can still be finished.
+  remaining: Frozen<Rulebook>,  // The rules that aren't listed, and can still be finished.
 }
-  claim every rule in @usable.written {
+  claim every rule in @remaining.written {
     @whole.written.has(rule) and not meaning.is_listed(rule.name, @listed)
   }
 
@@ -79,7 +79,7 @@ pub fn Grammar.new(
 ) -> Grammar fails BadRule | NeverFinishes {
   spec written = meaning.rules_of(start, node_rules, edge_rules)
   claim if succeeds {
-    result.whole.written == written and result.usable.written == written
+    result.whole.written == written and result.remaining.written == written
   }
 
   claim if succeeds {
@@ -92,7 +92,7 @@ pub fn Grammar.new(
   check_rule_names(templates)
   routed_labels = routed_labels_of(templates)
   whole = Frozen.of(Rulebook.new(templates, routed_labels, proof_only(written)))
-  Grammar { whole, listed: Set(), usable: whole }
+  Grammar { whole, listed: Set(), remaining: whole }
 }
 
 // Works out the sizes for rules whose names and fragments have been checked.
@@ -159,8 +159,8 @@ pub fn Grammar.without(self, names: [Text]) -> Grammar fails UnknownRule | BadRu
   }
 
   // If the start can't finish, the rules that are stuck stay in, so that the refusal tells of them.
-  usable = @whole.with_only(if finishable.first() == 0 { finishable } else { allowed })
-  Grammar { whole: @whole, listed, usable: Frozen.of(usable) }
+  remaining = @whole.with_only(if finishable.first() == 0 { finishable } else { allowed })
+  Grammar { whole: @whole, listed, remaining: Frozen.of(remaining) }
 }
 
 // The positions of the templates whose names aren't among these.
@@ -189,44 +189,46 @@ fn Rulebook.with_only(self, kept: [Size]) -> Rulebook fails BadRule | NeverFinis
 
 // The number of nodes in the smallest finished graph, which is the least budget that will do.
 pub fn Grammar.smallest_size(self) -> Int {
-  claim meaning.is_smallest(@usable.written, none, result)
+  claim meaning.is_smallest(@remaining.written, none, result)
 
   proof start_is_one_rule(
-    @usable.written, @usable.numbers, @usable.plan.productions, @usable.plan.finishes,
+    @remaining.written, @remaining.numbers, @remaining.plan.productions, @remaining.plan.finishes,
   )
   proof finish_is_true(
-    @usable.written, @usable.numbers, @usable.plan.productions, @usable.plan.finishes, none,
+    @remaining.written, @remaining.numbers, @remaining.plan.productions, @remaining.plan.finishes,
+    none,
   )
-  @usable.plan.smallest_with(0)
+  @remaining.plan.smallest_with(0)
 }
 
 // The fewest nodes that a placeholder can turn into, or none if the grammar doesn't mention it. For
 // an edge, that doesn't count its two ends.
 pub fn Grammar.smallest_size_of(self, placeholder: Placeholder) -> Size? {
   claim never panics
-  claim (result is not none) == meaning.mentions(@usable.written, placeholder)
-  claim if result is some(size) { meaning.is_smallest(@usable.written, placeholder, size) }
+  claim (result is not none) == meaning.mentions(@remaining.written, placeholder)
+  claim if result is some(size) { meaning.is_smallest(@remaining.written, placeholder, size) }
 
   proof finish_is_true(
-    @usable.written, @usable.numbers, @usable.plan.productions, @usable.plan.finishes, placeholder,
+    @remaining.written, @remaining.numbers, @remaining.plan.productions, @remaining.plan.finishes,
+    placeholder,
   )
-  @usable.plan.smallest[try @usable.numbers.get(placeholder)]
+  @remaining.plan.smallest[try @remaining.numbers.get(placeholder)]
 }
 
 // The number of nodes in the largest finished graph, if there is a largest.
 pub fn Grammar.largest_size(self) -> Largest {
   claim never panics
 
-  @usable.largest_sizes[@usable.numbers.size]
+  @remaining.largest_sizes[@remaining.numbers.size]
 }
 
 // The most nodes that a placeholder can turn into, or none if the grammar doesn't mention it. For
 // an edge, that doesn't count its two ends.
 pub fn Grammar.largest_size_of(self, placeholder: Placeholder) -> Largest? {
   claim never panics
-  claim (result is not none) == meaning.mentions(@usable.written, placeholder)
+  claim (result is not none) == meaning.mentions(@remaining.written, placeholder)
 
-  @usable.largest_sizes[try @usable.numbers.get(placeholder)]
+  @remaining.largest_sizes[try @remaining.numbers.get(placeholder)]
 }
 
 // Grows a finished graph of at most `budget` nodes. `draw` supplies the random numbers, two for
@@ -244,10 +246,13 @@ pub fn Grammar.grow<E>(
   claim never panics
   claim (fails BudgetTooSmall) == (budget < @smallest_size())
   claim if succeeds { @smallest_size() <= result.nodes.size <= budget }
-  claim if succeeds { meaning.leaves_no_placeholder(@usable.written, result) }
+  claim if succeeds { meaning.leaves_no_placeholder(@remaining.written, result) }
   claim if succeeds { meaning.replaces_nothing_twice(result) }
-  claim if succeeds { meaning.replacements_are_as_written(@usable.written, result) }
-  claim if succeeds { meaning.nodes_are_as_written(@usable.written, result) }
+  claim if succeeds {
+    meaning.replacements_are_as_written(@remaining.written, result)
+  }
+
+  claim if succeeds { meaning.nodes_are_as_written(@remaining.written, result) }
 
   // None of the caller's room is held back.
   claim before derivation.derive(_, _, offered, _) {
@@ -255,10 +260,10 @@ pub fn Grammar.grow<E>(
   }
 
   limits = Room { nodes: budget, idle_steps: max_idle_steps else budget }
-  steps = derivation.derive(@usable.plan, 0, limits, draw)
-  proof steps_fit_templates(@usable.value, steps)
-  graph = assembly.assemble(@usable.templates, @usable.routed_labels, steps)
-  proof history_is_true(@usable.written, @usable.templates, steps, graph)
+  steps = derivation.derive(@remaining.plan, 0, limits, draw)
+  proof steps_fit_templates(@remaining.value, steps)
+  graph = assembly.assemble(@remaining.templates, @remaining.routed_labels, steps)
+  proof history_is_true(@remaining.written, @remaining.templates, steps, graph)
   graph
 }
 
@@ -275,16 +280,19 @@ pub fn Grammar.grow_between<E>(
   claim (fails EmptyRange) == (@smallest_size() <= budget < least_size)
   claim if fails NoSizeInRange(_) { @smallest_size() < least_size <= budget }
   claim if succeeds { least_size <= result.nodes.size <= budget }
-  claim if succeeds { meaning.leaves_no_placeholder(@usable.written, result) }
+  claim if succeeds { meaning.leaves_no_placeholder(@remaining.written, result) }
   claim if succeeds { meaning.replaces_nothing_twice(result) }
-  claim if succeeds { meaning.replacements_are_as_written(@usable.written, result) }
-  claim if succeeds { meaning.nodes_are_as_written(@usable.written, result) }
+  claim if succeeds {
+    meaning.replacements_are_as_written(@remaining.written, result)
+  }
+
+  claim if succeeds { meaning.nodes_are_as_written(@remaining.written, result) }
 
   limits = Room { nodes: budget, idle_steps: max_idle_steps else budget }
-  steps = steering.derive_between(@usable.plan, 0, @largest_size(), least_size, limits, draw)
-  proof steps_fit_templates(@usable.value, steps)
-  graph = assembly.assemble(@usable.templates, @usable.routed_labels, steps)
-  proof history_is_true(@usable.written, @usable.templates, steps, graph)
+  steps = steering.derive_between(@remaining.plan, 0, @largest_size(), least_size, limits, draw)
+  proof steps_fit_templates(@remaining.value, steps)
+  graph = assembly.assemble(@remaining.templates, @remaining.routed_labels, steps)
+  proof history_is_true(@remaining.written, @remaining.templates, steps, graph)
   graph
 }
 

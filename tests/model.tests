@@ -331,8 +331,8 @@ fn check_leaving_out(seed: Int) -> Loss {
     return :start
   }
 
-  usable = unlisted.keeping((_, fragment) => finishing.has_all(placeholders_in(fragment)))
-  plain = Grammar.new(usable.start, usable.nodes, usable.edges)
+  remaining = unlisted.keeping((_, fragment) => finishing.has_all(placeholders_in(fragment)))
+  plain = Grammar.new(remaining.start, remaining.nodes, remaining.edges)
   expect grammar.smallest_size() == plain.smallest_size()
   expect grammar.largest_size() == plain.largest_size()
 
@@ -346,7 +346,7 @@ fn check_leaving_out(seed: Int) -> Loss {
   expect exact == plain.grow_between(size, size, () => again.next(), idle_steps)
   check_replay(unlisted, grown)
   check_replay(unlisted, exact)
-  if usable == unlisted { :listed_rules } else { :more_rules }
+  if remaining == unlisted { :listed_rules } else { :more_rules }
 }
 
 test "leaving rules out is like never writing them" (seed: Int) { _ = check_leaving_out(seed) }

@@ -8,7 +8,7 @@
 // - sets/ has sets of such numbers, and their sums and unions.
 // - reach.stet works out the set that each placeholder can make, using loops.stet and review.stet.
 // - tally.stet keeps the sum of the open placeholders' sets.
-// - offer.stet picks by weight among the productions that fit.
+// - chooser.stet picks by weight among the productions that fit.
 // - outlook.stet puts those three together, to follow a derivation and choose its productions.
 // - overdraft.stet chooses instead, while the range needs more idle steps than are allowed.
 import ../derivation { Opening, Progress }

@@ -1,13 +1,17 @@
 // Follows a derivation, and knows which productions leave its target within reach.
 import ../derivation { Opening }
 import ../plan { Plan }
-import ./offer { Offer }
+import ./chooser { Chooser }
 import ./reach { Reach }
 import ./sets/extras { Extras, Target, just }
 import ./tally { Tally }
 
 // `open` has what each open placeholder can add, in the same order as the derivation has them.
-pub type Outlook { pub readonly reach: Reach, pub open: Tally, offers: Map<Size, Offer> = Map() }
+pub type Outlook {
+  pub readonly reach: Reach,
+  pub open: Tally,
+  choosers: Map<Size, Chooser> = Map(),
+}
 
 pub fn Outlook.new(take reach: Reach, openings: [Opening]) -> Outlook {
   open = Tally.new(reach.scale, openings.map(opening => reach.extras[opening.placeholder]))
@@ -31,12 +35,12 @@ pub fn Outlook.choose(
   number: u64,
 ) -> Size {
   @open.swap_remove(pick)
-  edit offer = @offers.get_or_insert_by(placeholder, () => {
-    Offer.new(@reach.usable[placeholder], index => @reach.with_production(plan, index))
+  edit chooser = @choosers.get_or_insert_by(placeholder, () => {
+    Chooser.new(@reach.usable[placeholder], index => @reach.with_production(plan, index))
   })
 
   chosen =
-    offer.choose(plan, number, outcome => @reach.scale.can_meet(target, @open.total(), outcome))
+    chooser.choose(plan, number, outcome => @reach.scale.can_meet(target, @open.total(), outcome))
   production = chosen else panic("the target was within reach")
   @add_holes(plan, production)
   production

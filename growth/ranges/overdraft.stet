@@ -6,7 +6,7 @@
 // counts on that, so there are never more debts than the target has room for, and they all get
 // paid.
 import ../plan { Plan }
-import ./offer { Offer }
+import ./chooser { Chooser }
 import ./outlook { Outlook }
 import ./reach { Reach }
 import ./sets/extras { Extras, Target, just }
@@ -17,7 +17,7 @@ type Debt = Size?
 pub type Overdraft {
   debts: List<Debt>,                // One for each open placeholder.
   layers: List<List<Extras>> = [],  // What each placeholder can add with a debt of each depth.
-  offers: Map<(Size, Debt), Offer> = Map(),
+  choosers: Map<(Size, Debt), Chooser> = Map(),
 }
 
 pub fn Overdraft.new(open_count: Size) -> Overdraft {
@@ -63,15 +63,15 @@ fn Overdraft.choose_with(
   target: Target,
   number: u64,
 ) -> Size? {
-  edit offer = @offers.get_or_insert_by((placeholder, debt), () => {
-    Offer.new(plan.candidates[placeholder], index => match debt {
+  edit chooser = @choosers.get_or_insert_by((placeholder, debt), () => {
+    Chooser.new(plan.candidates[placeholder], index => match debt {
       some(depth) => paying(plan, outlook.reach, @layers[..depth], index)
       none if plan.costs[index].idle_steps == 0 => outlook.reach.with_production(plan, index)
       none => []
     })
   })
 
-  offer.choose(plan, number, outcome => outlook.can_meet_with(target, outcome))
+  chooser.choose(plan, number, outcome => outlook.can_meet_with(target, outcome))
 }
 
 // Only a placeholder that has to add a node gets here, since a free production would fit otherwise.
