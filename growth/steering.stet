@@ -4,7 +4,7 @@ import ./derivation { BudgetTooSmall, Progress, Room, Step, is_complete, nodes_m
 import ./largest { Largest }
 import ./plan { Plan }
 import ./ranges/guide { Guide }
-import ./ranges/outlook { Outlook }
+import ./ranges/outlook { Outlook, Turn }
 import ./ranges/sets/extras { Target }
 
 pub data EmptyRange { least_size: Int, budget: Int }
@@ -72,7 +72,7 @@ pub fn derive_between<E>(
 
     while target_of(progress, least_size, budget) is some(target) {
       pick = progress.pick(draw())
-      production = guide.choose(plan, progress, pick, target, draw())
+      production = guide.choose(plan, Turn { progress, pick, target, number: draw() })
       progress.replace(plan, proof_only(start), proof_only(budget), pick, production)
     }
   }
@@ -88,7 +88,7 @@ fn target_of(progress: Progress, least_size: Int, budget: Int) -> Target? {
 }
 
 fn refusal(outlook: Outlook, least_size: Int, budget: Int, smallest: Int) -> NoSizeInRange {
-  (scale, extras) = (outlook.reach.scale, outlook.open.total())
+  (scale, extras) = (outlook.reach.scale, outlook.total())
   below = scale.last_below(extras) else panic("the smallest size is below the range")
   next = scale.first_reaching(extras) else panic("the largest size isn't below the range")
   above: Count = if Int.of(smallest + next) is some(size) { :exactly(size) } else { :too_large }

@@ -11,51 +11,38 @@
 // - chooser.stet picks by weight among the productions that fit.
 // - outlook.stet puts those three together, to follow a derivation and choose its productions.
 // - overdraft.stet chooses instead, while the range needs more idle steps than are allowed.
-import ../derivation { Opening, Progress }
+import ../derivation { Opening }
 import ../plan { Plan }
-import ./outlook { Outlook }
+import ./outlook { Outlook, Turn }
 import ./overdraft { Overdraft }
 import ./reach { Reach }
 import ./sets/extras { Target }
 
-// `outlook` counts on any number of idle steps. `after_idle` is made when the allowance is used up.
-pub type Guide { start: Size, pub readonly outlook: Outlook, after_idle: AfterIdle? = none }
+// `outlook` counts on any number of idle steps within the allowance, and on none after that.
+pub type Guide { start: Size, pub readonly outlook: Outlook, stage: Stage = :within_allowance }
 
-// `outlook` counts on no idle steps. The overdraft is used until that can meet the target.
-type AfterIdle { outlook: Outlook, overdraft: Overdraft }
+// Once the allowance is used up, an overdraft chooses until the target can be met without idle
+// steps. From then on it always can.
+type Stage = within_allowance | overdrawn(Overdraft) | without_idle_steps
 
 pub fn Guide.new(plan: Plan, start: Size, open: [Opening], target: Target) -> Guide {
   Guide { start, outlook: Outlook.new(Reach.new(plan, start, target, :allowed), open) }
 }
 
-pub fn Guide.choose(
-  edit self,
-  plan: Plan,
-  progress: Progress,
-  pick: Size,
-  target: Target,
-  number: u64,
-) -> Size {
-  placeholder = progress.open[pick].placeholder
-  if progress.room.idle_steps > 0 {
-    return @outlook.choose(plan, pick, placeholder, target, number)
+// Returns the production for a turn. The caller has to make that replacement before the next turn.
+pub fn Guide.choose(edit self, plan: Plan, turn: Turn) -> Size {
+  @update_stage(plan, turn)
+  match edit @stage {
+    :overdrawn(overdraft) => @outlook.replace(plan, turn, (edit _) => overdraft.choose(plan, turn))
+    :within_allowance | :without_idle_steps => @outlook.choose(plan, turn)
+  }
+}
+
+fn Guide.update_stage(edit self, plan: Plan, turn: Turn) {
+  if @stage is :within_allowance and turn.progress.room.idle_steps == 0 {
+    strict = Outlook.new(Reach.new(plan, @start, turn.target, :forbidden), turn.progress.open)
+    @stage = :overdrawn(Overdraft.new(replace(edit @outlook, strict)))
   }
 
-  if @after_idle is none {
-    @after_idle = AfterIdle {
-      outlook: Outlook.new(Reach.new(plan, @start, target, :forbidden), progress.open),
-      overdraft: Overdraft.new(progress.open.size),
-    }
-  }
-
-  // Once the target can be met without idle steps it stays so, and the rest needn't be kept up.
-  edit after = @after_idle else panic("it was just made")
-  if after.outlook.can_meet(target) {
-    return after.outlook.choose(plan, pick, placeholder, target, number)
-  }
-
-  production = after.overdraft.choose(plan, edit @outlook, pick, placeholder, target, number)
-  after.outlook.open.swap_remove(pick)
-  after.outlook.add_holes(plan, production)
-  production
+  if @stage is :overdrawn(_) and @outlook.can_meet(turn.target) { @stage = :without_idle_steps }
 }

@@ -5,9 +5,10 @@
 // hands that debt down, one level at each step, until a production with a cost pays it. The outlook
 // counts on that, so there are never more debts than the target has room for, and they all get
 // paid.
+import ../derivation { Slot }
 import ../plan { Plan }
 import ./chooser { Chooser }
-import ./outlook { Outlook }
+import ./outlook { Outlook, Turn }
 import ./reach { Reach }
 import ./sets/extras { Extras, Target, just }
 
@@ -15,102 +16,71 @@ import ./sets/extras { Extras, Target, just }
 type Debt = Size?
 
 pub type Overdraft {
-  debts: List<Debt>,                // One for each open placeholder.
+  outlook: Outlook,  // This one counts on any number of idle steps, and on each debt being paid.
+  debts: Map<Slot, Size> = Map(),  // The depths, for just the open placeholders that owe a node.
+  payments: Payments = Payments {},
+}
+
+// The ways to pay debts, which are worked out as they're needed.
+type Payments {
   layers: List<List<Extras>> = [],  // What each placeholder can add with a debt of each depth.
   choosers: Map<(Size, Debt), Chooser> = Map(),
 }
 
-pub fn Overdraft.new(open_count: Size) -> Overdraft {
-  Overdraft { debts: List<Debt>.filled(open_count, none) }
-}
+pub fn Overdraft.new(take outlook: Outlook) -> Overdraft { Overdraft { outlook } }
 
 // Like `Outlook.choose`, which it stands in for.
-pub fn Overdraft.choose(
-  edit self,
-  plan: Plan,
-  edit outlook: Outlook,
-  pick: Size,
-  placeholder: Size,
-  target: Target,
-  number: u64,
-) -> Size {
-  outlook.open.swap_remove(pick)
-  var debt = @debts.swap_remove(pick)
-  var chosen = @choose_with(plan, outlook, placeholder, debt, target, number)
-  if chosen is none {
-    debt = @shallowest_debt(plan, outlook, placeholder, target)
-    chosen = @choose_with(plan, outlook, placeholder, debt, target, number)
-  }
+pub fn Overdraft.choose(edit self, plan: Plan, turn: Turn) -> Size {
+  var debt = @debts.swap_remove(turn.opening().slot)
+  production = @outlook.replace(plan, turn, (edit others) => {
+    if @payments.choose(plan, others, turn, debt) is some(chosen) { return chosen }
+    debt = @payments.shallowest_debt(plan, others, turn.opening().placeholder, turn.target)
+    @payments.choose(plan, others, turn, debt) else panic("the debt can be paid")
+  })
 
-  production = chosen else panic("the debt can be paid")
-  holes = plan.productions[production].holes
-  outlook.add_holes(plan, production)
-  @debts.grow_by(holes.size, none)
   if debt is some(depth) and plan.costs[production].nodes == 0 {
-    @hand_down(edit outlook, holes, depth - 1, target)
+    @hand_down(turn, plan.productions[production].holes, depth - 1)
   }
 
   production
 }
 
+// Gives a debt to the first of the holes that this turn opened that can pay it.
+fn Overdraft.hand_down(edit self, turn: Turn, holes: [Size], depth: Size) {
+  payer = @outlook.narrow_a_hole(holes, @payments.layers[depth], turn.target)
+  hole = payer else panic("the production was chosen because one of its holes can pay")
+  @debts[Slot { step: turn.progress.steps.size, hole }] = depth
+}
+
 // With no debt, this offers the productions that aren't idle. With one, it offers those that pay.
-fn Overdraft.choose_with(
-  edit self,
-  plan: Plan,
-  outlook: Outlook,
-  placeholder: Size,
-  debt: Debt,
-  target: Target,
-  number: u64,
-) -> Size? {
+fn Payments.choose(edit self, plan: Plan, others: Outlook, turn: Turn, debt: Debt) -> Size? {
+  placeholder = turn.opening().placeholder
   edit chooser = @choosers.get_or_insert_by((placeholder, debt), () => {
     Chooser.new(plan.candidates[placeholder], index => match debt {
-      some(depth) => paying(plan, outlook.reach, @layers[..depth], index)
-      none if plan.costs[index].idle_steps == 0 => outlook.reach.with_production(plan, index)
+      some(depth) => paying(plan, others.reach, @layers[..depth], index)
+      none if plan.costs[index].idle_steps == 0 => others.reach.with_production(plan, index)
       none => []
     })
   })
 
-  chooser.choose(plan, number, outcome => outlook.can_meet_with(target, outcome))
+  chooser.choose(plan, turn.number, outcome => others.can_meet_with(turn.target, outcome))
 }
 
 // Only a placeholder that has to add a node gets here, since a free production would fit otherwise.
 // Any way to do that has some depth, so the search ends.
-fn Overdraft.shallowest_debt(
+fn Payments.shallowest_debt(
   edit self,
   plan: Plan,
-  outlook: Outlook,
+  others: Outlook,
   placeholder: Size,
   target: Target,
 ) -> Size {
   var depth: Size = 0
   loop {
-    if depth == @layers.size { @layers.push(next_layer(plan, outlook.reach, @layers)) }
-    if outlook.can_meet_with(target, @layers[depth][placeholder]) { return depth }
+    if depth == @layers.size { @layers.push(next_layer(plan, others.reach, @layers)) }
+    if others.can_meet_with(target, @layers[depth][placeholder]) { return depth }
     depth += 1
   }
-}
-
-// Gives a debt to the first of the newly opened holes that can pay it.
-fn Overdraft.hand_down(
-  edit self,
-  edit outlook: Outlook,
-  holes: [Size],
-  depth: Size,
-  target: Target,
-) {
-  for at, hole in holes {
-    position = @debts.size - holes.size + at
-    outlook.open.set(position, @layers[depth][hole])
-    if outlook.can_meet(target) {
-      @debts[position] = depth
-      return
-    }
-
-    outlook.open.set(position, outlook.reach.extras[hole])
-  }
-
-  panic("the production was chosen because one of its holes can pay")
 }
 
 fn next_layer(plan: Plan, reach: Reach, shallower: [List<Extras>]) -> List<Extras> {
