@@ -3,19 +3,14 @@
 
 pub module
 
-part proofs/finishing, proofs/history
-
 import ./growth/assembly
-import ./growth/derivation { Room, Step }
+import ./growth/derivation { Room }
 import ./growth/largest
-import ./growth/numbering { Numbers }
-import ./growth/plan { Plan, Unfinishable }
-import ./growth/pruning
-import ./growth/sizes { Finish, Production, TooLarge }
+import ./growth/sizes
 import ./growth/steering
-import ./growth/template { Template }
-import ./growth/wiring
-import ./meaning { Rule }
+import ./growth/template { start_position }
+import ./meaning
+import ./rulebook { Rulebook }
 import ./rules
 
 pub type Part = rules.Part
@@ -53,24 +48,6 @@ pub type Grammar {
     @whole.written.has(rule) and not meaning.is_listed(rule.name, @listed)
   }
 
-// A starting graph and some rules, in which every placeholder is known to be able to finish.
-//
-// The templates and the plan's productions are in the same order, with the starting graph first.
-// That's treated as the only rule for one more placeholder, which has the last number.
-type Rulebook {
-  written: ProofOnly<List<Rule>>,
-  templates: List<Template>,
-  routed_labels: Set<Text>,
-  numbers: Numbers,
-  plan: Plan,
-  largest_sizes: List<Largest>,
-}
-  claim 0 < @templates.size == @plan.productions.size and @plan.smallest.size == @numbers.size + 1
-  claim @largest_sizes.size == @plan.smallest.size
-  claim template.are_of(@templates, @written) and template.are_sound(@templates)
-  claim meaning.have_distinct_names(@written)
-  claim numbering.is_of(@written, @numbers, @plan.productions)
-
 // Checks the rules, and works out the smallest way to finish each placeholder.
 pub fn Grammar.new(
   start: [Part],
@@ -88,147 +65,8 @@ pub fn Grammar.new(
 
   claim if fails NeverFinishes(report) { meaning.is_true_report(written, report.placeholders) }
 
-  templates = template.of_all(start, node_rules, edge_rules)
-  check_rule_names(templates)
-  routed_labels = routed_labels_of(templates)
-  whole = Frozen.of(Rulebook.new(templates, routed_labels, proof_only(written)))
+  whole = Frozen.of(Rulebook.checked(start, node_rules, edge_rules))
   Grammar { whole, listed: Set(), remaining: whole }
-}
-
-// Works out the sizes for rules whose names and fragments have been checked.
-fn Rulebook.new(
-  take templates: List<Template>,
-  take routed_labels: Set<Text>,
-  written: ProofOnly<List<Rule>>,
-) -> Rulebook fails BadRule | NeverFinishes {
-  proved require templates.size > 0 and meaning.have_distinct_names(written)
-  proved require template.are_of(templates, written) and template.are_sound(templates)
-
-  claim if succeeds { result.written == written }
-  claim if succeeds {
-    every each: Placeholder { not meaning.never_finishes(written, each) }
-  }
-
-  claim if fails NeverFinishes(report) { meaning.is_true_report(written, report.placeholders) }
-
-  (numbers, productions) = numbering.number(templates, written)
-  spec numbered = productions
-  plan = Plan.new(numbers.size + 1, productions) catch e {
-    match e {
-      TooLarge(large) => fail too_large(templates, large)
-      Unfinishable(stuck) => {
-        report = never_finishes(stuck.placeholders, numbers.keys())
-        proof report_is_true(written, numbers, numbered, stuck, report.placeholders)
-        fail report
-      }
-    }
-  }
-
-  proof all_can_finish(written, numbers, plan)
-  largest_sizes = largest.largest_sizes(plan)
-  Rulebook { written, templates, routed_labels, numbers, plan, largest_sizes }
-}
-
-// Returns a grammar that never uses the rules with these names, to grow from as in
-// `grammar.without(["ferry"]).grow(30, draw)`. This one keeps all of its rules. Rules that it
-// already leaves out stay out, and can be named again.
-//
-// A rule that can't be finished without the named ones is left out too. If the starting graph can't
-// be, or if some rule now needs more than 2^56 nodes, this fails as `Grammar.new` would for the
-// rules that weren't named.
-pub fn Grammar.without(self, names: [Text]) -> Grammar fails UnknownRule | BadRule | NeverFinishes {
-  claim if names.is_empty() { succeeds and identical(result, self) }
-  claim (fails UnknownRule) == (meaning.first_unknown(@whole.written, names) is not none)
-  claim if fails UnknownRule(slip) { slip.name == meaning.first_unknown(@whole.written, names) }
-  claim if succeeds { result.whole.written == @whole.written }
-  claim if succeeds {
-    every name: Text {
-      result.listed.has(name) == (@listed.has(name) or names.has(name))
-    }
-  }
-
-  if names.is_empty() { return self }
-
-  known = Set.of(@whole.templates.map(each => each.rule))
-  if names.first_where(each => not known.has(each)) is some(name) { fail UnknownRule { name } }
-
-  listed = @listed.union(Set.of(names))
-  allowed = unlisted(@whole.templates, listed)
-  finishable = pruning.finishable(@whole.plan, allowed) catch TooLarge(large) {
-    fail too_large(@whole.templates, large)
-  }
-
-  // If the start can't finish, the rules that are stuck stay in, so that the refusal tells of them.
-  remaining = @whole.with_only(if finishable.first() == 0 { finishable } else { allowed })
-  Grammar { whole: @whole, listed, remaining: Frozen.of(remaining) }
-}
-
-// The positions of the templates whose names aren't among these.
-fn unlisted(templates: [Template], listed: Set<Text>) -> List<Size> {
-  claim pruning.are_positions(result, templates.size)
-  claim every at, each in templates { result.has(at) != meaning.is_listed(each.rule, listed) }
-
-  var positions = List<Size>()
-  for at, each in templates {
-    if each.rule is some(name) and listed.has(name) { continue }
-    positions.push(at)
-  }
-
-  positions
-}
-
-// The routed labels aren't checked again, since a label's only edges may have been left out.
-fn Rulebook.with_only(self, kept: [Size]) -> Rulebook fails BadRule | NeverFinishes {
-  proved require kept.first() == 0 and pruning.are_positions(kept, @templates.size)
-
-  spec written = kept.map(at => @written[at])
-  claim if succeeds { result.written == written }
-
-  Rulebook.new(kept.map(at => @templates[at]), @routed_labels, proof_only(written))
-}
-
-// The number of nodes in the smallest finished graph, which is the least budget that will do.
-pub fn Grammar.smallest_size(self) -> Int {
-  claim meaning.is_smallest(@remaining.written, none, result)
-
-  proof start_is_one_rule(
-    @remaining.written, @remaining.numbers, @remaining.plan.productions, @remaining.plan.finishes,
-  )
-  proof finish_is_true(
-    @remaining.written, @remaining.numbers, @remaining.plan.productions, @remaining.plan.finishes,
-    none,
-  )
-  @remaining.plan.smallest_with(0)
-}
-
-// The fewest nodes that a placeholder can turn into, or none if the grammar doesn't mention it. For
-// an edge, that doesn't count its two ends.
-pub fn Grammar.smallest_size_of(self, placeholder: Placeholder) -> Size? {
-  claim never panics
-  claim (result is not none) == meaning.mentions(@remaining.written, placeholder)
-  claim if result is some(size) { meaning.is_smallest(@remaining.written, placeholder, size) }
-
-  proof finish_is_true(
-    @remaining.written, @remaining.numbers, @remaining.plan.productions, @remaining.plan.finishes,
-    placeholder,
-  )
-  @remaining.plan.smallest[try @remaining.numbers.get(placeholder)]
-}
-
-// The number of nodes in the largest finished graph, if there is a largest.
-pub fn Grammar.largest_size(self) -> Largest {
-  claim never panics
-
-  @remaining.largest_sizes[@remaining.numbers.size]
-}
-
-// The most nodes that a placeholder can turn into, or none if the grammar doesn't mention it. For
-// an edge, that doesn't count its two ends.
-pub fn Grammar.largest_size_of(self, placeholder: Placeholder) -> Largest? {
-  claim never panics
-  claim (result is not none) == meaning.mentions(@remaining.written, placeholder)
-
-  @remaining.largest_sizes[try @remaining.numbers.get(placeholder)]
 }
 
 // Grows a finished graph of at most `budget` nodes. `draw` supplies the random numbers, two for
@@ -259,12 +97,9 @@ pub fn Grammar.grow<E>(
     offered.nodes == budget and offered.idle_steps == (max_idle_steps else budget)
   }
 
-  limits = Room { nodes: budget, idle_steps: max_idle_steps else budget }
-  steps = derivation.derive(@remaining.plan, 0, limits, draw)
-  proof steps_fit_templates(@remaining.value, steps)
-  graph = assembly.assemble(@remaining.templates, @remaining.routed_labels, steps)
-  proof history_is_true(@remaining.written, @remaining.templates, steps, graph)
-  graph
+  limits = limits_of(budget, max_idle_steps)
+  steps = derivation.derive(@remaining.plan, start_position, limits, draw)
+  @remaining.graph_of(steps)
 }
 
 // Like `grow`, but the graph also has at least `least_size` nodes. Equal numbers ask for an exact
@@ -288,54 +123,77 @@ pub fn Grammar.grow_between<E>(
 
   claim if succeeds { meaning.nodes_are_as_written(@remaining.written, result) }
 
-  limits = Room { nodes: budget, idle_steps: max_idle_steps else budget }
-  steps = steering.derive_between(@remaining.plan, 0, @largest_size(), least_size, limits, draw)
-  proof steps_fit_templates(@remaining.value, steps)
-  graph = assembly.assemble(@remaining.templates, @remaining.routed_labels, steps)
-  proof history_is_true(@remaining.written, @remaining.templates, steps, graph)
-  graph
+  limits = limits_of(budget, max_idle_steps)
+  steps = steering.derive_between(
+    @remaining.plan,
+    start_position,
+    @largest_size(),
+    least_size,
+    limits,
+    draw,
+  )
+  @remaining.graph_of(steps)
 }
 
-// The history refers to rules by name.
-fn check_rule_names(templates: [Template]) {
-  claim succeeds == every at, each in templates {
-    every earlier in 0..at { templates[earlier].rule != each.rule }
-  }
-
-  var names = Set<Text?>()
-  for each in templates {
-    if not names.add(each.rule) {
-      fail BadRule { rule: each.rule, mistake: :repeated_rule_name }
-    }
-  }
-}
-
-// Returns the labels that some rule gives heirs of their own. One that no edge has is refused,
-// since the edges that a misspelled label was meant for would silently go to the usual heirs.
-fn routed_labels_of(templates: [Template]) -> Set<Text> {
-  labels = Set.of(templates.flat_map(each => each.edges.map(edge => edge.label)))
-  var routed = Set<Text>()
-  for each in templates {
-    for label in each.incoming.by_label.keys() + each.outgoing.by_label.keys() {
-      if not labels.has(label) {
-        fail BadRule { rule: each.rule, mistake: :unknown_label(label) }
-      }
-
-      routed.add(label)
+// Returns a grammar that never uses the rules with these names, to grow from as in
+// `grammar.without(["ferry"]).grow(30, draw)`. This one keeps all of its rules. Rules that it
+// already leaves out stay out, and can be named again.
+//
+// A rule that can't be finished without the named ones is left out too. If the starting graph can't
+// be, or if some rule now needs more than 2^56 nodes, this fails as `Grammar.new` would for the
+// rules that weren't named.
+pub fn Grammar.without(self, names: [Text]) -> Grammar fails UnknownRule | BadRule | NeverFinishes {
+  claim if names.is_empty() { succeeds and identical(result, self) }
+  claim (fails UnknownRule) == (meaning.first_unknown(@whole.written, names) is not none)
+  claim if fails UnknownRule(slip) { slip.name == meaning.first_unknown(@whole.written, names) }
+  claim if succeeds { result.whole.written == @whole.written }
+  claim if succeeds {
+    every name: Text {
+      result.listed.has(name) == (@listed.has(name) or names.has(name))
     }
   }
 
-  routed
+  if names.is_empty() { return self }
+  if @whole.first_unknown(names) is some(name) { fail UnknownRule { name } }
+
+  listed = @listed.union(Set.of(names))
+  remaining = Frozen.of(@whole.without(listed))
+  Grammar { whole: @whole, listed, remaining }
 }
 
-fn too_large(templates: [Template], large: TooLarge) -> BadRule {
-  BadRule { rule: templates[large.production].rule, mistake: :too_large }
+// The number of nodes in the smallest finished graph, which is the least budget that will do.
+pub fn Grammar.smallest_size(self) -> Int {
+  claim meaning.is_smallest(@remaining.written, none, result)
+
+  @remaining.smallest_size()
 }
 
-// The starting graph's own number is left out, since it isn't a placeholder to the user.
-fn never_finishes(stuck: [Size], placeholders: [Placeholder]) -> NeverFinishes {
-  claim are_named(stuck, placeholders, result.placeholders)
+// The fewest nodes that a placeholder can turn into, or none if the grammar doesn't mention it. For
+// an edge, that doesn't count its two ends.
+pub fn Grammar.smallest_size_of(self, placeholder: Placeholder) -> Size? {
+  claim never panics
+  claim (result is not none) == meaning.mentions(@remaining.written, placeholder)
+  claim if result is some(size) { meaning.is_smallest(@remaining.written, placeholder, size) }
 
-  named = stuck.filter(number => number < placeholders.size)
-  NeverFinishes { placeholders: named.map(number => placeholders[number]) }
+  @remaining.smallest_size_of(placeholder)
+}
+
+// The number of nodes in the largest finished graph, if there is a largest.
+pub fn Grammar.largest_size(self) -> Largest {
+  claim never panics
+
+  @remaining.largest_size()
+}
+
+// The most nodes that a placeholder can turn into, or none if the grammar doesn't mention it. For
+// an edge, that doesn't count its two ends.
+pub fn Grammar.largest_size_of(self, placeholder: Placeholder) -> Largest? {
+  claim never panics
+  claim (result is not none) == meaning.mentions(@remaining.written, placeholder)
+
+  @remaining.largest_size_of(placeholder)
+}
+
+fn limits_of(budget: Int, max_idle_steps: Size?) -> Room {
+  Room { nodes: budget, idle_steps: max_idle_steps else budget }
 }

@@ -6,6 +6,9 @@ import ./template { Template }
 
 pub type Numbers = Map<Placeholder, Size>
 
+// The starting graph is the only rule for one more placeholder, which is numbered after the others.
+pub fn start_number(numbers: Numbers) -> Size { numbers.size }
+
 pub fn number(
   templates: [Template],
   written: ProofOnly<List<Rule>>,
@@ -43,7 +46,11 @@ fn production_of(source: Template, numbers: Numbers) -> Production {
   claim are_numbers_of(result.holes, source.placeholders(), numbers)
 
   Production {
-    placeholder: if source.replaces is some(replaced) { numbers[replaced] } else { numbers.size },
+    placeholder: if source.replaces is some(replaced) {
+      numbers[replaced]
+    } else {
+      start_number(numbers)
+    },
     nodes: source.nodes.size,
     holes: source.holes.map(hole => numbers[hole.placeholder]),
     weight: source.weight,
@@ -69,9 +76,9 @@ pub spec fn stands_for(production: Production, rule: Rule, numbers: Numbers) -> 
     and production.weight == rule.weight
 }
 
-// The starting graph, which replaces nothing, has the last number.
+// Only the starting graph replaces nothing.
 pub spec fn number_of(numbers: Numbers, replaced: Placeholder?) -> Size? {
-  if replaced is some(placeholder) { numbers.get(placeholder) } else { numbers.size }
+  if replaced is some(placeholder) { numbers.get(placeholder) } else { start_number(numbers) }
 }
 
 pub spec fn are_numbers_of(holes: [Size], placeholders: [Placeholder], numbers: Numbers) -> Bool {

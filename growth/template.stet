@@ -32,6 +32,9 @@ pub fn Heirs.of(self, label: Str?) -> [Member] {
   @by_label.get(label else return @usual) else @usual
 }
 
+// Where the starting graph is among a grammar's templates, and so among its productions.
+pub const start_position: Size = 0
+
 // The starting graph comes first.
 pub fn of_all(start: [Part], node_rules: [NodeRule], edge_rules: [EdgeRule]) -> List<Template> {
   spec written = meaning.rules_of(start, node_rules, edge_rules)
@@ -205,8 +208,8 @@ fn Draft.refusal(self, take mistake: Mistake) -> BadRule {
 pub spec fn are_of(templates: [Template], rules: [Rule]) -> Bool {
   templates.size == rules.size and every at, each in templates {
     each.is_of(rules[at])
-      and (each.rule is none) == (at == 0)
-      and (each.replaces is none) == (at == 0)
+      and (each.rule is none) == (at == start_position)
+      and (each.replaces is none) == (at == start_position)
   }
 }
 

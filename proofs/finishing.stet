@@ -1,6 +1,6 @@
 // Why the finishes that the search found are true of the author's rules.
 
-part of graphgrammar
+part of rulebook
 
 spec fn is_solved(
   rules: [Rule],
@@ -148,12 +148,13 @@ proof fn start_is_one_rule(
   finishes: [Finish?],
 ) {
   require is_solved(rules, numbers, productions, finishes)
-  require rules.size > 0 and every at, rule in rules { (rule.replaces is none) == (at == 0) }
+  require rules.size > 0
+    and every at, rule in rules { (rule.replaces is none) == (at == start_position) }
 
-  claim if finishes[numbers.size] is some(finish) {
-    finish.size == sizes.size_with(productions[0], finishes)
+  claim if finishes[start_number(numbers)] is some(finish) {
+    finish.size == sizes.size_with(productions[start_position], finishes)
   } else {
-    not sizes.is_ready(productions[0], finishes)
+    not sizes.is_ready(productions[start_position], finishes)
   }
 }
 
@@ -200,7 +201,8 @@ proof fn report_is_true(
   reported: [Placeholder],
 ) {
   require numbering.is_of(rules, numbers, productions)
-  require rules.size > 0 and every at, rule in rules { (rule.replaces is none) == (at == 0) }
+  require rules.size > 0
+    and every at, rule in rules { (rule.replaces is none) == (at == start_position) }
   require any finishes: List<Finish?> {
     sizes.are_smallest(productions, finishes, numbers.size + 1) and stuck.lists(finishes)
   }
@@ -221,7 +223,7 @@ proof fn report_is_true(
 
     // If the start is stuck, so is one of its placeholders, and so the report isn't empty.
     start_is_one_rule(rules, numbers, productions, finishes)
-    prove every hole in productions[0].holes { hole < numbers.size }
+    prove every hole in productions[start_position].holes { hole < numbers.size }
     prove any number in stuck.placeholders { number < numbers.size }
   }
 }

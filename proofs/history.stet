@@ -1,9 +1,10 @@
 // Why a derivation's steps can be assembled, and why the history is true of the author's rules.
 
-part of graphgrammar
+part of rulebook
 
 proof fn steps_fit_templates(rulebook: Rulebook, steps: [Step]) {
-  require derivation.is_complete(rulebook.plan, steps) and steps.first()?.production == 0
+  require derivation.is_complete(rulebook.plan, steps)
+    and steps.first()?.production == start_position
 
   claim wiring.fit(rulebook.templates, steps)
 
