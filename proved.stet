@@ -37,27 +37,8 @@ pub fn grow_between_from(
   }, max_idle_steps)
 }
 
-// No rule that's left out appears in the history, with or without a least size.
-pub fn grow_without_from(
-  grammar: Grammar,
-  names: [Text],
-  least_size: Int?,
-  budget: Int,
-  numbers: [u64],
-  max_idle_steps: Size?,
-) -> Graph {
-  claim if succeeds {
-    every step in result.history { not names.has(step.rule) }
-  }
-
-  rest = grammar.without(names)
-  match least_size {
-    some(least) => grow_between_from(rest, least, budget, numbers, max_idle_steps)
-    none => grow_from(rest, budget, numbers, max_idle_steps)
-  }
-}
-
-// A second list doesn't bring back a rule that the first left out.
+// No rule that's left out appears in the history, with or without a least size, and a second list
+// doesn't bring one back. This covers a single list too, since an empty one changes nothing.
 pub fn grow_without_both_from(
   grammar: Grammar,
   lists: (List<Text>, List<Text>),
