@@ -1,9 +1,6 @@
 import random
-
-// A rule that drops the placeholder's edges.
-fn rule(name: Str, replaces: Str, fragment: [Part]) -> NodeRule {
-  NodeRule { name, replaces, fragment, incoming: [], outgoing: [] }
-}
+import ./tests/support/building { heirless_rule, tower }
+import ./tests/support/growing { NumberDrawn }
 
 fn trip() -> Grammar {
   Grammar.new(
@@ -12,7 +9,7 @@ fn trip() -> Grammar {
       :placeholder_node("goal", "Town"),
       :placeholder_edge("home", "Way", "goal"),
     ],
-    [rule("town", "Town", [:node("gate", "Gate"), :node("inn", "Inn")])],
+    [heirless_rule("town", "Town", [:node("gate", "Gate"), :node("inn", "Inn")])],
     [EdgeRule { name: "ferry", replaces: "Way", fragment: [:node("ferry", "Ferry")] }],
   )
 }
@@ -25,10 +22,10 @@ test "the smallest size counts what nodes and edges turn into" {
 
 test "each placeholder that can never finish is reported, even if the start doesn't lead to it" {
   node_rules = [
-    rule("end", "Quest", [:node("a", "Win")]),
-    rule("maze", "Quest", [:placeholder_node("a", "Maze")]),
-    rule("deeper", "Maze", [:node("a", "Room"), :placeholder_node("b", "Maze")]),
-    rule("unused", "Camp", [:node("a", "Tent"), :placeholder_edge("a", "Quest", "a")]),
+    heirless_rule("end", "Quest", [:node("a", "Win")]),
+    heirless_rule("maze", "Quest", [:placeholder_node("a", "Maze")]),
+    heirless_rule("deeper", "Maze", [:node("a", "Room"), :placeholder_node("b", "Maze")]),
+    heirless_rule("unused", "Camp", [:node("a", "Tent"), :placeholder_edge("a", "Quest", "a")]),
   ]
 
   _ = Grammar.new(
@@ -44,14 +41,14 @@ test "each placeholder that can never finish is reported, even if the start does
 
 test "a mistake in a rule is reported before a placeholder that can never finish" {
   start: List<Part> = [:placeholder_node("a", "Maze")]
-  town = rule("town", "Town", [])
+  town = heirless_rule("town", "Town", [])
   expect Grammar.new(start, [town, town]) fails BadRule { .. }
   expect Grammar.new(start, [town]) fails NeverFinishes { placeholders: [:node("Maze")] }
 }
 
 test "two rules can't share a name" {
   edge_rules = [EdgeRule { name: "a", replaces: "Way", fragment: [] }]
-  expect Grammar.new([], [rule("a", "Town", [])], edge_rules) fails BadRule {
+  expect Grammar.new([], [heirless_rule("a", "Town", [])], edge_rules) fails BadRule {
     rule: "a",
     mistake: :repeated_rule_name,
   }
@@ -62,7 +59,7 @@ test "heirs can't be given for a label that no finished edge has" {
   edge_rules = [EdgeRule { name: "nothing", replaces: "Way", fragment: [] }]
   label = each("raod", "Way")
   inheritance = each(Inheritance.incoming(label, []), Inheritance.outgoing(label, []))
-  town = NodeRule { ..rule("town", "Town", []), by_label: [inheritance] }
+  town = NodeRule { ..heirless_rule("town", "Town", []), by_label: [inheritance] }
   expect Grammar.new(start, [town], edge_rules) fails BadRule {
     rule: "town",
     mistake: :unknown_label(_),
@@ -70,35 +67,26 @@ test "heirs can't be given for a label that no finished edge has" {
 }
 
 test "a rule that no budget could finish is refused" {
-  var node_rules: List<NodeRule> = [rule("r0", "0", [:node("a", "A")])]
-  for n in 1..80 {
-    half = "{n - 1}"
-    node_rules.push(rule("r{n}", "{n}", [
-      :placeholder_node("a", half),
-      :placeholder_node("b", half),
-    ]))
-  }
-
-  expect Grammar.new([], node_rules) fails BadRule { rule: "r57", mistake: :too_large }
+  expect Grammar.new([], tower(79)) fails BadRule { rule: "double 57", mistake: :too_large }
 }
 
-fn tower() -> Grammar {
+fn lighthouse() -> Grammar {
   Grammar.new(
-    [:node("door", "Door"), :placeholder_node("rest", "Tower")],
+    [:node("door", "Door"), :placeholder_node("rest", "Upper")],
     [
-      rule("floor", "Tower", [:node("a", "Floor"), :placeholder_node("b", "Tower")]),
-      rule("again", "Tower", [:placeholder_node("a", "Tower")]),
-      rule("roof", "Tower", [:node("a", "Roof")]),
+      heirless_rule("floor", "Upper", [:node("a", "Floor"), :placeholder_node("b", "Upper")]),
+      heirless_rule("again", "Upper", [:placeholder_node("a", "Upper")]),
+      heirless_rule("roof", "Upper", [:node("a", "Roof")]),
     ],
   )
 }
 
 test "the history says what grew from what" {
-  grown = tower().grow(3, () => 0)
+  grown = lighthouse().grow(3, () => 0)
   expect grown.nodes.map(node => node.label) == ["Door", "Floor", "Roof"]
   expect grown.history[0] == Replacement {
     rule: "floor",
-    replaced: :node("Tower"),
+    replaced: :node("Upper"),
     origin: Origin { step: none, part: 1 },
   }
 
@@ -110,7 +98,7 @@ test "the history says what grew from what" {
 
 test "the caller can set the number of idle steps" {
   count: Size = each(0, 1, 50)
-  grown = tower().grow(2, () => 0, max_idle_steps: count)
+  grown = lighthouse().grow(2, () => 0, max_idle_steps: count)
   expect grown.history.count(step => step.rule == "again") == count
 }
 
@@ -118,26 +106,24 @@ test "the number of idle steps is the budget unless the caller sets it" {
   budget = each(2, 3, 40)
 
   // With every rule on offer, 1 takes "again". With no room for a floor, 0 does.
-  grown = tower().grow(budget, () => if budget > 2 { 1 } else { 0 })
+  grown = lighthouse().grow(budget, () => if budget > 2 { 1 } else { 0 })
   expect grown.history.count(step => step.rule == "again") == budget
 }
 
 test "a finished node is never replaced, even if a placeholder has its label" {
   start: List<Part> = [:node("a", "Town"), :placeholder_node("b", "Town")]
-  grown = Grammar.new(start, [rule("town", "Town", [:node("a", "Inn")])]).grow(9, () => 0)
+  grown = Grammar.new(start, [heirless_rule("town", "Town", [:node("a", "Inn")])]).grow(9, () => 0)
   expect grown.nodes.map(node => node.label) == ["Town", "Inn"]
 }
 
-data OutOfNumbers {}
-
 test "a budget that's too small is refused before any number is drawn" {
-  expect tower()
-    .grow(each(Int.min_value(), -1, 0, 1), () => fail OutOfNumbers {}) fails BudgetTooSmall {
+  expect lighthouse()
+    .grow(each(Int.min_value(), -1, 0, 1), () => fail NumberDrawn {}) fails BudgetTooSmall {
       needed: 2,
       ..,
     }
 
-  expect tower().grow(2, () => fail OutOfNumbers {}) fails OutOfNumbers {}
+  expect lighthouse().grow(2, () => fail NumberDrawn {}) fails NumberDrawn {}
 }
 
 expect "{BudgetTooSmall { budget: 1, needed: 2 }}"
@@ -145,11 +131,11 @@ expect "{BudgetTooSmall { budget: 1, needed: 2 }}"
 
 test "the extreme budgets and numbers work" {
   expect Grammar.new([]).grow(0, () => 0).nodes.is_empty()
-  expect tower().grow(Int.max_value(), () => u64.max_value() - 1).nodes.size == 2
+  expect lighthouse().grow(Int.max_value(), () => u64.max_value() - 1).nodes.size == 2
 }
 
 test "the same numbers give the same graph, and each replacement draws two" (seed: Int) {
-  grammar = tower()
+  grammar = lighthouse()
   var first = random.new(seed), second = random.new(seed), drawn = 0
   grown = grammar.grow(9, () => first.next())
   again = grammar.grow(9, () => {

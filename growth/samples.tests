@@ -21,3 +21,8 @@ pub fn productions_of(samples: [Sample]) -> List<Production> {
     Production { placeholder: sample.placeholder, nodes: sample.nodes, holes }
   })
 }
+
+// Each of the `height` placeholders after `ground` turns into two of the one before.
+pub fn doublings(ground: Size, height: Size) -> List<Production> {
+  List.filled_by(height, n => production(ground + n + 1, 0, [ground + n, ground + n]))
+}

@@ -1,4 +1,4 @@
-import ./samples { Sample, placeholder_count, production, productions_of }
+import ./samples { Sample, doublings, placeholder_count, production, productions_of }
 
 fn sizes_of(count: Size, productions: [Production]) -> List<Size?> {
   smallest_finishes(count, productions).map(finish => finish?.size)
@@ -19,18 +19,10 @@ test "a placeholder can't finish if it has no rule, or each rule needs one that 
   expect sizes_of(4, productions) == [none, none, 1, none]
 }
 
-// Each placeholder turns into two of the one before.
-fn doublings(count: Size) -> List<Production> {
-  List.filled_by(count, n => if n == 0 {
-    production(0, 1, [])
-  } else {
-    production(n, 0, [n - 1, n - 1])
-  })
-}
-
 test "a size is exact up to the largest budget, and is refused after that" {
-  expect sizes_of(57, doublings(57))[56] == 1 << 56
-  expect sizes_of(99, doublings(99)) fails TooLarge { production: 57 }
+  one = [production(0, 1, [])]
+  expect sizes_of(57, one + doublings(0, 56))[56] == 1 << 56
+  expect sizes_of(99, one + doublings(0, 98)) fails TooLarge { production: 57 }
 }
 
 // Tries every production again, until none of them improves anything.

@@ -4,6 +4,7 @@
 import graphgrammar { Grammar, Inheritance, NodeRule, Part }
 import random { Rng }
 import tasks
+import ../tests/support/building { heirless_rule }
 
 const budget = 100_000
 const nearly_always = 4_000_000_000
@@ -77,7 +78,7 @@ fn random_choices(edit rng: Rng) -> Grammar {
   var rules = List.filled_by(50_000, at => {
     var fragment = List.filled_by(rng.below(largest + 1), n => Part.node("{n}", "Node"))
     if rng.chance(recursive_share) { fragment.push(:placeholder_node("side", "Side")) }
-    NodeRule { ..plain_rule("{at}", "Side", fragment), weight: u32(1 + rng.below(99)) }
+    heirless_rule("{at}", "Side", fragment, u32(1 + rng.below(99)))
   })
 
   more: List<Part> = [
@@ -86,14 +87,10 @@ fn random_choices(edit rng: Rng) -> Grammar {
     :placeholder_node("rest", "Line"),
   ]
 
-  rules.push(NodeRule { ..plain_rule("more", "Line", more), weight: nearly_always })
-  rules.extend([plain_rule("end", "Line", []), plain_rule("no side", "Side", [])])
+  rules.push(heirless_rule("more", "Line", more, nearly_always))
+  rules.extend([heirless_rule("end", "Line", []), heirless_rule("no side", "Side", [])])
   sides = List.filled_by(rng.below(2) * budget, n => Part.placeholder_node("{n}", "Side"))
   Grammar.new(sides + [Part.placeholder_node("line", "Line")], rules)
-}
-
-fn plain_rule(name: Str, replaces: Str, fragment: [Part]) -> NodeRule {
-  NodeRule { name, replaces, fragment, incoming: [], outgoing: [] }
 }
 
 // Some grammars join each node to all the later ones, and then quadratic work is only fair.

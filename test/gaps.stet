@@ -3,7 +3,7 @@
 import graphgrammar { NoSizeInRange, NodeRule }
 import random { Rng }
 import tasks
-import ./ranges { grammar_of, rule }
+import ../tests/support/building { grammar_of, unnamed }
 
 const million = 1_000_000
 
@@ -15,23 +15,27 @@ const limits = tasks.Limits { cpu: :total(8s), memory: 400 << 20 }
 data Shape { label: Text, rules: List<NodeRule>, bases: List<Size> = [0], step: Size = 0 }
 
 fn optional(label: Str, nodes: Size) -> Shape {
-  Shape { label, rules: [rule(label, 0, []), rule(label, nodes, [])], bases: [0, nodes] }
+  Shape { label, rules: [unnamed(label, 0, []), unnamed(label, nodes, [])], bases: [0, nodes] }
 }
 
 fn chain(label: Str, nodes: Size) -> Shape {
-  Shape { label, rules: [rule(label, 0, []), rule(label, nodes, [label])], step: nodes }
+  Shape { label, rules: [unnamed(label, 0, []), unnamed(label, nodes, [label])], step: nodes }
 }
 
 fn tree(label: Str, nodes: Size) -> Shape {
-  Shape { label, rules: [rule(label, 0, []), rule(label, nodes, [label, label])], step: nodes }
+  Shape {
+    label,
+    rules: [unnamed(label, 0, []), unnamed(label, nodes, [label, label])],
+    step: nodes,
+  }
 }
 
 // Each of `count` placeholders leads to the next, or ends with the next of the `endings` in turn.
 fn ring(label: Str, count: Size, nodes: Size, endings: [Size]) -> Shape {
   var rules = List<NodeRule>()
   for at in 0..count {
-    rules.push(rule("{label}{at}", nodes, ["{label}{(at + 1) % count}"]))
-    rules.push(rule("{label}{at}", endings[at % endings.size], []))
+    rules.push(unnamed("{label}{at}", nodes, ["{label}{(at + 1) % count}"]))
+    rules.push(unnamed("{label}{at}", endings[at % endings.size], []))
   }
 
   bases = List.filled_by(count, at => Size(at * nodes + endings[at % endings.size]))
@@ -118,7 +122,7 @@ fn check_ring() -> List<Bool> {
 // Their sizes have hundreds of gaps with no pattern, and thousands of them are open at once.
 fn check_bushy_trees() -> Bool {
   shapes = [("T", 30), ("U", 41)].map(((label, nodes)) => {
-    Shape { label, rules: [rule(label, 0, []), rule(label, nodes, [label, label], 3)] }
+    Shape { label, rules: [unnamed(label, 0, []), unnamed(label, nodes, [label, label], 3)] }
   })
 
   answer("bushy trees", shapes, exactly(million)) is some(:grown(1_000_000, _))
@@ -126,7 +130,7 @@ fn check_bushy_trees() -> Bool {
 
 // Their sizes have half a million gaps, but only one run for each remainder of the smaller step.
 fn check_large_steps() -> List<Bool> {
-  both = Shape { label: "A", rules: chain("A", 779).rules + [rule("A", 1224, ["A"])] }
+  both = Shape { label: "A", rules: chain("A", 779).rules + [unnamed("A", 1224, ["A"])] }
   beside = [tree("A", 779), chain("B", 1224)]
   [
     answer("two large steps", [both], exactly(million)) is some(:grown(1_000_000, _)),

@@ -2,6 +2,7 @@
 import graphgrammar { EdgeRule, Grammar, Inheritance, NodeRule, Part }
 import random
 import tasks
+import ../tests/support/building { heirless_rule }
 
 const budget = 1_000_000
 const nearly_always = 4_000_000_000
@@ -97,7 +98,7 @@ fn many_names(count: Size) -> Grammar {
   ]
 
   names = List.filled_by(count, n => node_rule("town {n}", "Town", [:node("a", "Town {n}")]))
-  end = NodeRule { name: "end", replaces: "Road", fragment: [], incoming: [], outgoing: [] }
+  end = heirless_rule("end", "Road", [])
   Grammar.new(
     [:placeholder_node("a", "Road")],
     names + [node_rule("more", "Road", more, nearly_always), end],
@@ -117,8 +118,8 @@ fn missing_keys() -> Grammar {
     [:placeholder_node("a", "Rest")],
     [
       NodeRule { ..node_rule("more", "Rest", more, nearly_always), incoming: ["room", "a"] },
-      NodeRule { name: "end", replaces: "Rest", fragment: [], incoming: [], outgoing: [] },
-      NodeRule { name: "no key", replaces: "Key", fragment: [], incoming: [], outgoing: [] },
+      heirless_rule("end", "Rest", []),
+      heirless_rule("no key", "Key", []),
     ],
   )
 }

@@ -1,58 +1,44 @@
 // Grows large graphs within a range, in the shapes that would show quadratic time.
-import graphgrammar { Grammar, NodeRule, Part }
+import graphgrammar { Grammar }
 import random
 import tasks
 import ../demo/main as demo
+import ../tests/support/building { grammar_of, unnamed }
 
 const million = 1_000_000
 
 data WrongSize { nodes: Size }
 
-fn parts(nodes: Size, holes: [Text]) -> List<Part> {
-  List.filled_by(nodes, n => Part.node("node {n}", "Node"))
-    + List.filled_by(holes.size, n => Part.placeholder_node("hole {n}", holes[n]))
-}
-
-pub fn rule(replaces: Str, nodes: Size, holes: [Text], weight: u32 = 1) -> NodeRule {
-  fragment = parts(nodes, holes)
-  NodeRule { name: "", replaces, fragment, incoming: [], outgoing: [], weight }
-}
-
-pub fn grammar_of(start: [Text], rules: [NodeRule]) -> Grammar {
-  named = List.filled_by(rules.size, at => NodeRule { ..rules[at], name: "{at}" })
-  Grammar.new(parts(0, start), named)
-}
-
 // The tree's sizes are all odd, and the gate's extra node makes up the even ones.
 fn gated_tree() -> Grammar {
-  tree = [rule("Tree", 1, []), rule("Tree", 1, ["Tree", "Tree"], 9)]
-  grammar_of(["Tree", "Gate"], tree + [rule("Gate", 0, []), rule("Gate", 1, [])])
+  tree = [unnamed("Tree", 1, []), unnamed("Tree", 1, ["Tree", "Tree"], 9)]
+  grammar_of(["Tree", "Gate"], tree + [unnamed("Gate", 0, []), unnamed("Gate", 1, [])])
 }
 
 // Nearly every node takes an idle step.
 fn inns() -> Grammar {
   grammar_of(
     ["Link"],
-    [rule("Link", 0, []), rule("Link", 1, []), rule("Link", 0, ["Link", "Link"])],
+    [unnamed("Link", 0, []), unnamed("Link", 1, []), unnamed("Link", 0, ["Link", "Link"])],
   )
 }
 
 fn many_names(count: Size) -> Grammar {
-  road = [rule("Road", 0, []), rule("Road", 0, ["Town", "Road"])]
-  grammar_of(["Road"], List.filled(count, rule("Town", 1, [])) + road)
+  road = [unnamed("Road", 0, []), unnamed("Road", 0, ["Town", "Road"])]
+  grammar_of(["Road"], List.filled(count, unnamed("Town", 1, [])) + road)
 }
 
 // Each placeholder leads to the next, and the last leads back to the first.
 fn ring(count: Size) -> Grammar {
-  links = List.filled_by(count, n => rule("{n}", 1, ["{(n + 1) % count}"]))
-  grammar_of(["0"], links + [rule("0", 0, [])])
+  links = List.filled_by(count, n => unnamed("{n}", 1, ["{(n + 1) % count}"]))
+  grammar_of(["0"], links + [unnamed("0", 0, [])])
 }
 
 // All the plots are open at once, and each has one of these sizes.
 fn town(plots: Size, sizes: [Size]) -> Grammar {
   grammar_of(
     List.filled(plots, "Plot") + ["Gate"],
-    sizes.map(size => rule("Plot", size, [])) + [rule("Gate", 0, []), rule("Gate", 1, [])],
+    sizes.map(size => unnamed("Plot", size, [])) + [unnamed("Gate", 0, []), unnamed("Gate", 1, [])],
   )
 }
 
@@ -60,11 +46,11 @@ fn town(plots: Size, sizes: [Size]) -> Grammar {
 fn random_grammar(seed: Int) -> Grammar {
   var rng = random.new(seed)
   (unit, empty_share) = (1 + rng.below(5), rng.float())
-  var rules = List.filled_by(5, n => rule("{n}", rng.below(2) * unit, []))
+  var rules = List.filled_by(5, n => unnamed("{n}", rng.below(2) * unit, []))
   for _ in 0..rng.below(12) {
     nodes = if rng.chance(empty_share) { 0 } else if rng.chance(0.8) { unit } else { rng.below(20) }
     holes = List.filled_by(rng.below(4), _ => "{rng.below(5)}")
-    rules.push(rule("{rng.below(5)}", nodes, holes, u32(1 + rng.below(9))))
+    rules.push(unnamed("{rng.below(5)}", nodes, holes, u32(1 + rng.below(9))))
   }
 
   grammar_of(["0", "1"], rules)

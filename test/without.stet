@@ -1,30 +1,32 @@
 // Leaves rules out of large grammars and large graphs, in the shapes that would show quadratic
 // time.
-import graphgrammar { BadRule, Grammar, NeverFinishes, NodeRule, Part, UnknownRule }
+import graphgrammar { BadRule, Grammar, NeverFinishes, UnknownRule }
 import random
 import tasks
 import ../demo/main as demo
+import ../tests/support/building { heirless_rule }
 
 const million = 1_000_000
 const rule_count = 100_000
-
-fn rule(name: Str, replaces: Str, fragment: [Part]) -> NodeRule {
-  NodeRule { name, replaces, fragment, incoming: [], outgoing: [] }
-}
 
 fn desert() -> Grammar { demo.quests().without(["ferry", "ambush"]) }
 
 // All the towns but the last are left out.
 fn long_list() -> Grammar {
-  towns = List.filled_by(rule_count, n => rule("{n}", "Town", [:node("a", "Town {n}")]))
+  towns = List.filled_by(rule_count, n => heirless_rule("{n}", "Town", [:node("a", "Town {n}")]))
   names = List.filled_by(rule_count - 1, n => "{n}")
   Grammar.new([:placeholder_node("a", "Town")], towns).without(names)
 }
 
 // Each placeholder needs the next, so leaving out the end takes the whole line with it.
 fn broken_line() -> Grammar {
-  line = List.filled_by(rule_count, n => rule("{n}", "{n}", [:placeholder_node("a", "{n + 1}")]))
-  ends = [rule("end", "{rule_count}", []), rule("shortcut", "0", [:node("a", "A")])]
+  line = List.filled_by(rule_count, n => heirless_rule("{n}", "{n}", [
+    :placeholder_node("a", "{n + 1}"),
+  ]))
+  ends = [
+    heirless_rule("end", "{rule_count}", []),
+    heirless_rule("shortcut", "0", [:node("a", "A")]),
+  ]
   Grammar.new([:placeholder_node("a", "0")], line + ends).without(["end"])
 }
 

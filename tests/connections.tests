@@ -1,4 +1,5 @@
 import graphgrammar { EdgeRule, Grammar, NodeRule, Origin, Part }
+import ./support/building { heirless_rule }
 
 // The edges of a graph, by the labels of their ends. The number 0 takes the first rule that fits.
 fn edges_of(grammar: Grammar, budget: Int = 99, number: u64 = 0) -> Text {
@@ -87,7 +88,7 @@ test "a node that vanishes leaves a dead end, where its placeholder edge grew" (
     :placeholder_edge("mine", "Route", "shop"),
   ]
 
-  closed = NodeRule { name: "closed", replaces: "Shop", fragment: [], incoming: [], outgoing: [] }
+  closed = heirless_rule("closed", "Shop", [])
   sea: List<Part> = [:edge("from", "ship", "p"), :node("p", "Port"), :edge("p", "truck", "to")]
   grammar =
     Grammar.new(start, [closed], [EdgeRule { name: "sea", replaces: "Route", fragment: sea }])

@@ -1,6 +1,8 @@
 // Grows within a range when the allowance for idle steps runs out.
 import graphgrammar { Grammar, Graph }
-import ./examples { inns, parts, rule }
+import ./support/building { parts, rule }
+import ./support/examples { inns }
+import ./support/growing { rules_in }
 
 data GoesOnTooLong {}
 
@@ -65,5 +67,5 @@ test "the allowance within a range is the budget, unless the caller sets it" {
   (allowance, expected) =
     each((none, "again again again two"), (Size.of(1), "again two"), (Size.of(0), "two"))
   grown = grammar.grow_between(2, 3, () => 0, allowance)
-  expect grown.history.map(step => step.rule).join(" ") == expected
+  expect rules_in(grown) == expected
 }

@@ -1,5 +1,6 @@
 import graphgrammar { Grammar }
-import ./examples { chain, doublings, inns, odd_sizes, parts, rule, village }
+import ./support/building { parts, rule, tower }
+import ./support/examples { chain, inns, odd_sizes, village }
 
 test "a village has a largest size, and so has each of its plots" {
   expect village().largest_size() == :exactly(8)
@@ -31,17 +32,18 @@ test "a loop that the start never leads to doesn't count for it" {
   expect grammar.largest_size_of(:node("S")) == :unlimited
 }
 
-// The placeholder "n" has up to 2^n nodes, so the start has up to 2^63 - 1 besides its own.
-fn nested(nodes: Size, holes: [Text]) -> Grammar {
-  rules = [rule("none", "0", 0, []), rule("one", "0", 1, [])] + doublings(200)
+// The placeholder Dn has up to 2^n nodes, so the start has up to 2^63 - 1 besides its own.
+fn optional_towers(nodes: Size, holes: [Text]) -> Grammar {
+  rules = [rule("none", "D0", 0, [])] + tower(200)
   chain_rules = [rule("stop", "S", 1, []), rule("more", "S", 1, ["S"])]
-  Grammar.new(parts(nodes, List.filled_by(63, n => "{n}") + holes), rules + chain_rules)
+  Grammar.new(parts(nodes, List.filled_by(63, n => "D{n}") + holes), rules + chain_rules)
 }
 
 test "a size is exact while it fits in an Int, and is too large after that" {
-  expect nested(0, []).largest_size() == :exactly(Int.max_value())
-  expect nested(1, []).largest_size() == :too_large
-  expect nested(0, []).largest_size_of(:node("62")) == :exactly(1 << 62)
-  expect nested(0, []).largest_size_of(:node(each("63", "64", "128", "200"))) == :too_large
-  expect nested(0, ["200", "S"]).largest_size() == :unlimited
+  expect optional_towers(0, []).largest_size() == :exactly(Int.max_value())
+  expect optional_towers(1, []).largest_size() == :too_large
+  expect optional_towers(0, []).largest_size_of(:node("D62")) == :exactly(1 << 62)
+  expect optional_towers(0, []).largest_size_of(:node(each("D63", "D64", "D128", "D200")))
+    == :too_large
+  expect optional_towers(0, ["D200", "S"]).largest_size() == :unlimited
 }

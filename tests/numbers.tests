@@ -1,6 +1,7 @@
 // Follows the supplied numbers, and the weights that an author wrote, to the choices that they
 // make.
 import graphgrammar { EdgeRule, Grammar, Graph, NodeRule, Part, Weight }
+import ./support/building { heirless_rule }
 
 type Kind = node | edge
 
@@ -12,14 +13,7 @@ fn one_choice(kind: Kind, weights: [Weight]) -> Grammar {
     name = "{at}"
     fragment = List.filled_by(at, n => Part.node("n{n}", "N"))
     match kind {
-      :node => node_rules.push(NodeRule {
-        name,
-        replaces: "P",
-        fragment,
-        incoming: [],
-        outgoing: [],
-        weight,
-      })
+      :node => node_rules.push(heirless_rule(name, "P", fragment, weight))
       :edge => edge_rules.push(EdgeRule { name, replaces: "P", fragment, weight })
     }
   }
@@ -100,7 +94,7 @@ test "any weights share the numbers in the order of their rules" (
 
 // Which of `count` open placeholders a number picks.
 fn picked(count: Size, number: u64) -> Size {
-  gone = NodeRule { name: "gone", replaces: "P", fragment: [], incoming: [], outgoing: [] }
+  gone = heirless_rule("gone", "P", [])
   grammar = Grammar.new(List.filled_by(count, n => Part.placeholder_node("p{n}", "P")), [gone])
   grown_from(grammar, [number]).history[0].origin.part
 }

@@ -1,11 +1,11 @@
 // Grows small grammars within a range, and checks the refusals.
 import graphgrammar { BudgetTooSmall, EmptyRange, Grammar, Graph, NoSizeInRange }
 import random
-import ./examples { chain, doublings, odd_sizes, parts, rule, village }
+import ./support/building { parts, rule, tower }
+import ./support/examples { chain, odd_sizes, village }
+import ./support/growing { NumberDrawn, rules_in }
 
 const huge = 1_000_000_000_000_000
-
-fn rules_in(grown: Graph) -> Text { grown.history.map(step => step.rule).join(" ") }
 
 fn seeded(grammar: Grammar, least_size: Int, budget: Int, seed: Int) -> Graph {
   var rng = random.new(seed)
@@ -49,8 +49,6 @@ test "the rules that can make a village of five share the numbers by weight" (ot
     expect rules_in(grown) == expected
   }
 }
-
-data NumberDrawn {}
 
 fn attempt(grammar: Grammar, least_size: Int, budget: Int) -> Graph {
   grammar.grow_between(least_size, budget, () => fail NumberDrawn {})
@@ -116,20 +114,20 @@ test "a small budget is refused first, and then an empty range" {
 }
 
 // Its sizes are the multiples of 2^56.
-fn giant_steps() -> Grammar {
-  line = [rule("stop", "S", 0, []), rule("more", "S", 0, ["56", "S"])]
-  Grammar.new(parts(0, ["S"]), line + [rule("one", "0", 1, [])] + doublings(56))
+fn chain_of_towers() -> Grammar {
+  line = [rule("stop", "S", 0, []), rule("more", "S", 0, ["D56", "S"])]
+  Grammar.new(parts(0, ["S"]), line + tower(56))
 }
 
 test "the nearest size above may be far away, or too large to count" {
-  expect attempt(giant_steps(), 1, 1000) fails NoSizeInRange {
+  expect attempt(chain_of_towers(), 1, 1000) fails NoSizeInRange {
     below: 0,
     above: some(:exactly(0x100_0000_0000_0000)),
     ..,
   }
 
   expect attempt(
-    giant_steps(),
+    chain_of_towers(),
     Int.max_value() - each(0, 99),
     Int.max_value(),
   ) fails NoSizeInRange { below: 0x7f00_0000_0000_0000, above: some(:too_large), .. }

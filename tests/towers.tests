@@ -2,7 +2,7 @@
 // plain arithmetic on all the rules that weren't listed.
 import graphgrammar { BadRule, Grammar, Largest, NeverFinishes }
 import random { Rng }
-import ./examples { parts, rule }
+import ./support/building { parts, rule }
 
 // A rule for the placeholder `level`. Its holes are all of lower levels.
 data Floor { name: Text, level: Size, nodes: Size, holes: List<Size> }

@@ -2,11 +2,9 @@
 import graphgrammar {
   BadRule, BudgetTooSmall, Grammar, Graph, NeverFinishes, NoSizeInRange, UnknownRule,
 }
-import ./examples { chain, doublings, inns, parts, rule, village }
-
-data NumberDrawn {}
-
-fn rules_in(grown: Graph) -> Text { grown.history.map(step => step.rule).join(" ") }
+import ./support/building { parts, rule, tower }
+import ./support/examples { chain, inns, village }
+import ./support/growing { NumberDrawn, rules_in }
 
 fn beasts() -> Grammar {
   rules = [rule("wolf", "B", 1, []), rule("spider", "B", 1, [], 5), rule("bear", "B", 1, [], 2)]
@@ -131,18 +129,6 @@ test "if the start can't finish, each placeholder that can't is reported" {
   }
 }
 
-// Without its shortcut, the placeholder "n" needs 2^n nodes.
-fn giant() -> Grammar {
-  ends = [rule("shortcut", "0", 0, []), rule("one", "0", 1, [])]
-  choices = [rule("giant", "S", 0, ["80"]), rule("dwarf", "S", 1, [])]
-  Grammar.new(parts(0, ["S"]), ends[..] + choices + doublings(80))
-}
-
-test "a rule that becomes too large is refused, whether or not the start needs it" {
-  lists: List<List<Text>> = [["shortcut"], ["shortcut", "dwarf"], ["shortcut", "giant"]]
-  expect attempt(giant(), each(lists), 99) fails BadRule { rule: "double 56", mistake: :too_large }
-}
-
 // Leaving out "vault" takes "lock" along.
 fn region() -> Grammar {
   rules = [
@@ -175,27 +161,37 @@ test "a second list is refused as the two joined would be" {
   }
 }
 
-// Each placeholder up to "D{most}" may vanish. Otherwise it's two of the one before.
-fn tower(most: Size) -> Grammar {
-  choices = [rule("small", "P", 1, []), rule("big", "P", 0, ["D{most}"]), rule("one", "D0", 1, [])]
-  doubles = List.filled_by(most, n => rule("double {n + 1}", "D{n + 1}", 0, ["D{n}", "D{n}"]))
-  empties = List.filled_by(most + 1, n => rule("empty {n}", "D{n}", 0, []))
-  Grammar.new(parts(0, ["P"]), choices[..] + doubles + empties)
+// P is one node or a tower, of which just the lowest `vanishing` levels may vanish.
+fn tower_or_node(height: Size, vanishing: Size) -> Grammar {
+  choices = [rule("small", "P", 1, []), rule("big", "P", 0, ["D{height}"])]
+  empties = List.filled_by(vanishing, n => rule("empty {n}", "D{n}", 0, []))
+  Grammar.new(parts(0, ["P"]), choices[..] + tower(height) + empties)
 }
 
-fn empty_rules(most: Size) -> List<Text> { List.filled_by(most + 1, n => "empty {n}") }
+fn vanishing_tower(height: Size) -> Grammar { tower_or_node(height, vanishing: height + 1) }
+
+fn empty_rules(height: Size) -> List<Text> { List.filled_by(height + 1, n => "empty {n}") }
+
+test "a rule that becomes too large is refused, whether or not the start needs it" {
+  lists: List<List<Text>> = [["empty 0"], ["empty 0", "small"], ["empty 0", "big"]]
+  grammar = tower_or_node(80, vanishing: 1)
+  expect attempt(grammar, each(lists), 99) fails BadRule { rule: "double 57", mistake: :too_large }
+}
 
 test "a list that leaves a rule too large is refused, unless it names that rule" (number: u64) {
-  expect tower(60).without(empty_rules(60)) fails BadRule { rule: "double 57", mistake: :too_large }
+  expect vanishing_tower(60).without(empty_rules(60)) fails BadRule {
+    rule: "double 57",
+    mistake: :too_large,
+  }
 
-  grammar = tower(60).without(empty_rules(60) + ["double 57"])
+  grammar = vanishing_tower(60).without(empty_rules(60) + ["double 57"])
   expect grammar.largest_size() == :exactly(1)
   expect rules_in(grammar.grow(5, () => number)) == "small"
 }
 
 test "a list can leave a rule that needs exactly 2^56 nodes" {
-  expect tower(56).without(empty_rules(56)).largest_size() == :exactly(1 << 56)
-  expect attempt_between(tower(56), empty_rules(56), 5, 5) fails NoSizeInRange {
+  expect vanishing_tower(56).without(empty_rules(56)).largest_size() == :exactly(1 << 56)
+  expect attempt_between(vanishing_tower(56), empty_rules(56), 5, 5) fails NoSizeInRange {
     below: 1,
     above: some(:exactly(0x100_0000_0000_0000)),
     ..,
@@ -204,7 +200,7 @@ test "a list can leave a rule that needs exactly 2^56 nodes" {
 
 test "a rule can become too large only with a second list" {
   (lower, upper) = (empty_rules(60)[..=30], empty_rules(60)[31..])
-  grammar = tower(60).without(lower)
+  grammar = vanishing_tower(60).without(lower)
   expect grammar.largest_size() == :exactly(1 << 60)
   expect grammar.without(upper) fails BadRule { rule: "double 57", mistake: :too_large }
   expect grammar.without(upper + ["double 57"]).largest_size() == :exactly(1)
@@ -212,9 +208,9 @@ test "a rule can become too large only with a second list" {
 
 test "an unknown name is refused first, then a rule that's too large, then a stuck start" {
   names = empty_rules(60) + ["small", "big"]
-  expect tower(60).without(names + ["tiny"]) fails UnknownRule { name: "tiny" }
-  expect tower(60).without(names) fails BadRule { rule: "double 57", mistake: :too_large }
-  expect tower(60).without(names + ["double 57"]) fails NeverFinishes {
+  expect vanishing_tower(60).without(names + ["tiny"]) fails UnknownRule { name: "tiny" }
+  expect vanishing_tower(60).without(names) fails BadRule { rule: "double 57", mistake: :too_large }
+  expect vanishing_tower(60).without(names + ["double 57"]) fails NeverFinishes {
     placeholders: [:node("P"), :node("D58"), :node("D57"), :node("D59"), :node("D60")],
   }
 }

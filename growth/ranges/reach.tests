@@ -1,6 +1,6 @@
 import random
 import ../plain { plain_sizes, random_plan }
-import ../samples { production }
+import ../samples { doublings, production }
 import ../sizes { Production }
 import ./sets/run { Run, block }
 
@@ -68,7 +68,7 @@ fn with_tower(loop_rules: [Production], unit: Size, least: Int) -> Reach {
     production(2, 0, []),
     production(2, unit, []),
   ]
-  floors = List.filled_by(30, n => production(n + 3, 0, [n + 2, n + 2]))
+  floors = doublings(2, 30)
   Reach.new(
     Plan.new(33, ground[..] + floors + loop_rules),
     0,

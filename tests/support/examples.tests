@@ -1,14 +1,6 @@
 // Small grammars whose sizes are easy to work out by hand.
-import graphgrammar { EdgeRule, Grammar, NodeRule, Part, Weight }
-
-pub fn parts(nodes: Size, holes: [Text]) -> List<Part> {
-  List.filled_by(nodes, n => Part.node("node {n}", "Node"))
-    + List.filled_by(holes.size, n => Part.placeholder_node("hole {n}", holes[n]))
-}
-
-pub fn rule(name: Str, replaces: Str, nodes: Size, holes: [Text], weight: Weight = 1) -> NodeRule {
-  NodeRule { name, replaces, fragment: parts(nodes, holes), incoming: [], outgoing: [], weight }
-}
+import graphgrammar { EdgeRule, Grammar, Part }
+import ./building { parts, rule }
 
 pub fn chain() -> Grammar {
   Grammar.new(parts(0, ["S"]), [rule("stop", "S", 1, []), rule("more", "S", 1, ["S"])])
@@ -36,9 +28,4 @@ pub fn inns() -> Grammar {
       EdgeRule { name: "split", replaces: "L", fragment: [link, link] },
     ],
   )
-}
-
-// The placeholder "n" turns into two of the one before, for each n up to `most`.
-pub fn doublings(most: Size) -> List<NodeRule> {
-  List.filled_by(most, n => rule("double {n}", "{n + 1}", 0, ["{n}", "{n}"]))
 }
