@@ -5,9 +5,9 @@ import graphgrammar { Grammar, Inheritance, NodeRule, Part }
 import random { Rng }
 import tasks
 import ../tests/support/building { heirless_rule }
+import ./support/trial { Answer, Request, check, nearly_always, report }
 
 const budget = 100_000
-const nearly_always = 4_000_000_000
 const labels: List<Text> = ["x", "y"]
 
 // Each graph takes about 0.2 s and 150 MB.
@@ -101,36 +101,26 @@ fn has_few_edges(grammar: Grammar, variety: Size) -> Bool {
   from_start <= 10 * variety and grown.edges.size - from_start <= 10 * grown.history.size
 }
 
-fn grows_within_limits(seed: Int, grammar: Grammar) -> Bool {
-  size = tasks.isolated(limits, () => {
-    var rng = random.new(seed)
-    grammar.grow(budget, () => rng.next()).nodes.size
-  }) catch e {
-    Log.line("seed {seed}: {e}")
-    return false
-  }
-
-  size >= budget - 1
-}
+fn fills_budget(answer: Answer) -> Bool { answer is :grown(counts) and counts.nodes >= budget - 1 }
 
 fn main() -> u8 {
-  var tried = 0, failed = 0
+  var passed = List<Bool>()
   for seed in 0..100 {
     for variety in [0, 4000] {
       var rng = random.new(seed)
       grammar = random_wiring(edit rng, variety)
       if not has_few_edges(grammar, variety) { continue }
-      tried += 1
-      if not grows_within_limits(seed, grammar) { failed += 1 }
+      name = "wiring with {variety} labels"
+      passed.push(check(name, limits, () => grammar, Request { budget, seed }, fills_budget))
     }
   }
 
   for seed in 100..112 {
     var rng = random.new(seed)
-    tried += 1
-    if not grows_within_limits(seed, random_choices(edit rng)) { failed += 1 }
+    grammar = random_choices(edit rng)
+    passed.push(check("choices", limits, () => grammar, Request { budget, seed }, fills_budget))
   }
 
-  Console.print("{failed} of {tried} grammars failed")
-  if failed == 0 and tried >= 120 { 0 } else { 1 }
+  if passed.size < 120 { panic("too few of the grammars have few edges") }
+  report(passed)
 }

@@ -1,11 +1,10 @@
 // Asks for narrow ranges from grammars whose sizes have gaps that repeat. Each answer should take
 // little time and memory, however the spacings of a grammar's parts relate to each other.
-import graphgrammar { NoSizeInRange, NodeRule }
+import graphgrammar { NodeRule }
 import random { Rng }
 import tasks
 import ../tests/support/building { grammar_of, unnamed }
-
-const million = 1_000_000
+import ./support/trial { Answer, Request, check, exactly, is_grown, million, report }
 
 // A graph of a million nodes takes about a second, and 200 MB.
 const limits = tasks.Limits { cpu: :total(8s), memory: 400 << 20 }
@@ -14,15 +13,15 @@ const limits = tasks.Limits { cpu: :total(8s), memory: 400 << 20 }
 // plus any multiple of its `step`.
 data Shape { label: Text, rules: List<NodeRule>, bases: List<Size> = [0], step: Size = 0 }
 
-fn optional(label: Str, nodes: Size) -> Shape {
+fn Shape.optional(label: Str, nodes: Size) -> Shape {
   Shape { label, rules: [unnamed(label, 0, []), unnamed(label, nodes, [])], bases: [0, nodes] }
 }
 
-fn chain(label: Str, nodes: Size) -> Shape {
+fn Shape.chain(label: Str, nodes: Size) -> Shape {
   Shape { label, rules: [unnamed(label, 0, []), unnamed(label, nodes, [label])], step: nodes }
 }
 
-fn tree(label: Str, nodes: Size) -> Shape {
+fn Shape.tree(label: Str, nodes: Size) -> Shape {
   Shape {
     label,
     rules: [unnamed(label, 0, []), unnamed(label, nodes, [label, label])],
@@ -31,7 +30,7 @@ fn tree(label: Str, nodes: Size) -> Shape {
 }
 
 // Each of `count` placeholders leads to the next, or ends with the next of the `endings` in turn.
-fn ring(label: Str, count: Size, nodes: Size, endings: [Size]) -> Shape {
+fn Shape.ring(label: Str, count: Size, nodes: Size, endings: [Size]) -> Shape {
   var rules = List<NodeRule>()
   for at in 0..count {
     rules.push(unnamed("{label}{at}", nodes, ["{label}{(at + 1) % count}"]))
@@ -42,80 +41,70 @@ fn ring(label: Str, count: Size, nodes: Size, endings: [Size]) -> Shape {
   Shape { label: "{label}0", rules, bases, step: count * nodes }
 }
 
-data Request { least_size: Int, budget: Int, seed: Int = 1 }
-
-fn exactly(size: Int, seed: Int = 1) -> Request { Request { least_size: size, budget: size, seed } }
-
-// A graph has its numbers of nodes and replacements. A refusal has the sizes below and above.
-type Answer = grown(Size, Size) | refused(Int, Int?)
-
-// Returns none if there's no answer within the limits.
-fn answer(name: Str, shapes: [Shape], request: Request) -> Answer? {
-  tasks.isolated(limits, () => {
-    grammar = grammar_of(shapes.map(shape => shape.label), shapes.flat_map(shape => shape.rules))
-    var rng = random.new(request.seed), has_drawn = false
-    grown = grammar.grow_between(request.least_size, request.budget, () => {
-      has_drawn = true
-      rng.next()
-    }) catch NoSizeInRange(gap) {
-      if has_drawn { panic("a number was drawn before the refusal") }
-      return Answer.refused(gap.below, if gap.above is some(:exactly(size)) { size } else { none })
-    }
-
-    Answer.grown(grown.nodes.size, grown.history.size)
-  }) catch e {
-    Log.line("{name}, {request}: {e}")
-    return none
-  }
+fn has_steps(answer: Answer, nodes: Size, replacements: Size) -> Bool {
+  answer is :grown(counts) and counts.nodes == nodes and counts.replacements == replacements
 }
 
-fn check(name: Str, shapes: [Shape], request: Request, expected: Answer) -> Bool {
-  got = answer(name, shapes, request) else return false
-  if got != expected { Log.line("{name}, {request}: {got}, and not {expected}") }
-  got == expected
+fn is_refused(answer: Answer, below: Int, above: Int) -> Bool { answer == :refused(below, above) }
+
+fn check_shapes(
+  name: Str,
+  shapes: [Shape],
+  request: Request,
+  take is_right: fn(Answer) -> Bool,
+) -> Bool {
+  (start, rules) = (shapes.map(shape => shape.label), shapes.flat_map(shape => shape.rules))
+  check(name, limits, () => grammar_of(start, rules), request, is_right)
 }
 
 fn check_tree_with_parts() -> List<Bool> {
   name = "a tree with parts"
-  shapes = [tree("T", 12), optional("A", 5), optional("B", 7), optional("C", 11)]
-  [1, 2, 3].map(seed => answer(name, shapes, exactly(12_000, seed)) is some(:grown(12_000, _)))
-    + [check(name, shapes, exactly(12_001), :refused(12_000, 12_004))]
+  shapes = [
+    Shape.tree("T", 12),
+    Shape.optional("A", 5),
+    Shape.optional("B", 7),
+    Shape.optional("C", 11),
+  ]
+  [1, 2, 3].map(seed => check_shapes(name, shapes, exactly(12_000, seed), is_grown))
+    + [check_shapes(name, shapes, exactly(12_001), is_refused(_, 12_000, 12_004))]
 }
 
 fn check_chain_with_parts() -> List<Bool> {
   name = "a chain with parts"
   shapes = [
-    chain("B", 20),
-    optional("A", 3),
-    optional("C", 7),
-    optional("D", 11),
-    optional("E", 13),
+    Shape.chain("B", 20),
+    Shape.optional("A", 3),
+    Shape.optional("C", 7),
+    Shape.optional("D", 11),
+    Shape.optional("E", 13),
   ]
   [
-    answer(name, shapes, exactly(million)) is some(:grown(1_000_000, _)),
-    check(name, shapes, exactly(million + 5), :refused(million + 4, million + 7)),
+    check_shapes(name, shapes, exactly(million), is_grown),
+    check_shapes(name, shapes, exactly(million + 5), is_refused(_, million + 4, million + 7)),
   ]
 }
 
 fn check_tree_beside_chain() -> List<Bool> {
   name = "a tree beside a chain"
-  shapes = [tree("T", 1), chain("B", 100)]
+  shapes = [Shape.tree("T", 1), Shape.chain("B", 100)]
   [1, 2, 3].flat_map(seed => {
-    expected: Answer = if seed == 3 { :grown(100_000, 1002) } else { :grown(100_050, 200_102) }
+    request = Request { least_size: 100_000, budget: 100_050, seed }
+    (nodes, replacements) = if seed == 3 { (100_000, 1002) } else { (100_050, 200_102) }
     [
-      check(name, shapes, Request { least_size: 100_000, budget: 100_050, seed }, expected),
-      answer(name, shapes, exactly(100_000, seed)) is some(:grown(100_000, _)),
+      check_shapes(name, shapes, request, has_steps(_, nodes, replacements)),
+      check_shapes(name, shapes, exactly(100_000, seed), is_grown),
     ]
   })
 }
 
 fn check_ring() -> List<Bool> {
   name = "a ring"
-  shapes = [ring("P", 10_000, 2, [1, 2])]
+  shapes = [Shape.ring("P", 10_000, 2, [1, 2])]
+  gap = Request { least_size: 20_002, budget: 20_003 }
   [
-    check(name, shapes, exactly(20_001), :grown(20_001, 10_001)),
-    check(name, shapes, exactly(100_001), :grown(100_001, 50_001)),
-    check(name, shapes, Request { least_size: 20_002, budget: 20_003 }, :refused(20_001, 20_004)),
+    check_shapes(name, shapes, exactly(20_001), has_steps(_, 20_001, 10_001)),
+    check_shapes(name, shapes, exactly(100_001), has_steps(_, 100_001, 50_001)),
+    check_shapes(name, shapes, gap, is_refused(_, 20_001, 20_004)),
   ]
 }
 
@@ -125,16 +114,16 @@ fn check_bushy_trees() -> Bool {
     Shape { label, rules: [unnamed(label, 0, []), unnamed(label, nodes, [label, label], 3)] }
   })
 
-  answer("bushy trees", shapes, exactly(million)) is some(:grown(1_000_000, _))
+  check_shapes("bushy trees", shapes, exactly(million), is_grown)
 }
 
 // Their sizes have half a million gaps, but only one run for each remainder of the smaller step.
 fn check_large_steps() -> List<Bool> {
-  both = Shape { label: "A", rules: chain("A", 779).rules + [unnamed("A", 1224, ["A"])] }
-  beside = [tree("A", 779), chain("B", 1224)]
+  both = Shape { label: "A", rules: Shape.chain("A", 779).rules + [unnamed("A", 1224, ["A"])] }
+  beside = [Shape.tree("A", 779), Shape.chain("B", 1224)]
   [
-    answer("two large steps", [both], exactly(million)) is some(:grown(1_000_000, _)),
-    answer("two large loops", beside, exactly(million)) is some(:grown(1_000_000, _)),
+    check_shapes("two large steps", [both], exactly(million), is_grown),
+    check_shapes("two large loops", beside, exactly(million), is_grown),
   ]
 }
 
@@ -146,19 +135,23 @@ fn random_shapes(edit rng: Rng) -> List<Shape> {
     nodes = 1 + rng.below(if rng.chance(0.7) { 30 } else { 200 })
     if at == 0 and rng.chance(0.3) {
       endings = List.filled_by(1 + rng.below(4), _ => Size(rng.below(4)))
-      shapes.push(ring("ring ", 12 * (1 + rng.below(500)), 1 + rng.below(5), endings))
+      shapes.push(Shape.ring("ring ", 12 * (1 + rng.below(500)), 1 + rng.below(5), endings))
     } else {
       shapes.push(
-        if rng.chance(0.5) { tree("tree {at}", nodes) } else { chain("chain {at}", nodes) }
+        if rng.chance(0.5) {
+          Shape.tree("tree {at}", nodes)
+        } else {
+          Shape.chain("chain {at}", nodes)
+        }
       )
     }
   }
 
-  shapes + List.filled_by(rng.below(6), at => optional("part {at}", 1 + rng.below(20)))
+  shapes + List.filled_by(rng.below(6), at => Shape.optional("part {at}", 1 + rng.below(20)))
 }
 
 // The sizes below `end` that these shapes can add up to, if only the first has many bases.
-fn plain_sizes(shapes: [Shape], end: Size) -> List<Size> {
+fn plain_shape_sizes(shapes: [Shape], end: Size) -> List<Size> {
   var is_made = List.filled_by(end, size => size == 0)
   for shape in shapes {
     var next = List.filled(end, false)
@@ -186,14 +179,14 @@ fn check_random(seed: Int) -> Bool {
   request = Request { least_size, budget: least_size + rng.below(2) * rng.below(20), seed }
 
   // Each loop has a size in every 200.
-  sizes = plain_sizes(shapes, request.budget + 201)
+  sizes = plain_shape_sizes(shapes, request.budget + 201)
   next = sizes.partition_point(size => size < least_size)
   name = "random shapes"
   if sizes[next] > request.budget {
-    return check(name, shapes, request, :refused(sizes[next - 1], sizes[next]))
+    return check_shapes(name, shapes, request, is_refused(_, sizes[next - 1], sizes[next]))
   }
 
-  answer(name, shapes, request) is some(:grown(nodes, _)) and least_size <= nodes <= request.budget
+  check_shapes(name, shapes, request, is_grown)
 }
 
 fn main() -> u8 {
@@ -204,6 +197,5 @@ fn main() -> u8 {
     + [check_bushy_trees()]
     + check_large_steps()
     + List.filled_by(100, seed => check_random(seed))
-  Console.print("{passed.count(each => each)} of {passed.size} ranges passed")
-  if passed.has(false) { 1 } else { 0 }
+  report(passed)
 }

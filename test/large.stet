@@ -1,16 +1,11 @@
 // Grows large graphs in the shapes that would show deep recursion or quadratic time.
 import graphgrammar { EdgeRule, Grammar, Inheritance, NodeRule, Part }
-import random
 import tasks
 import ../tests/support/building { heirless_rule }
-
-const budget = 1_000_000
-const nearly_always = 4_000_000_000
+import ./support/trial { Answer, Request, check, million, nearly_always, report }
 
 // Each shape takes a second or two, and up to 800 MB.
 const limits = tasks.Limits { cpu: :total(15s), memory: 2 << 30 }
-
-data WrongSize { nodes: Size, edges: Size }
 
 fn node_rule(name: Str, replaces: Str, fragment: [Part], weight: u32 = 1) -> NodeRule {
   NodeRule { name, replaces, fragment, incoming: ["a"], outgoing: ["a"], weight }
@@ -90,7 +85,7 @@ fn many_rules(count: Size) -> Grammar {
 }
 
 // Each town gets its name from a list, which takes a rule for each name.
-fn many_names(count: Size) -> Grammar {
+fn named_towns(count: Size) -> Grammar {
   more: List<Part> = [
     :placeholder_node("a", "Town"),
     :placeholder_node("b", "Road"),
@@ -143,40 +138,32 @@ fn plain_rooms() -> Grammar {
   )
 }
 
-// Returns whether the graph has the right size, and was grown within the limits.
-fn check(
-  shape: Str,
-  make: concurrent fn() -> Grammar fails graphgrammar.BadRule | graphgrammar.NeverFinishes,
-  nodes: Size,
-  edges: Size,
-) -> Bool {
-  began = Clock.monotonic()
-  tasks.isolated(limits, () => {
-    var rng = random.new(1)
-    grown = make().grow(budget, () => rng.next())
-    if grown.nodes.size != nodes or grown.edges.size != edges {
-      fail WrongSize { nodes: grown.nodes.size, edges: grown.edges.size }
-    }
-  }) catch e {
-    Log.line("{shape}: {e}")
-    return false
-  }
-
-  Console.print("{shape}: {Clock.monotonic() - began}")
-  true
+fn has_size(answer: Answer, nodes: Size, edges: Size) -> Bool {
+  answer is :grown(counts) and counts.nodes == nodes and counts.edges == edges
 }
 
 fn main() -> u8 {
-  passed = [
-    check("star", star, budget, budget - 1),
-    check("many labels", () => many_labels(2000), budget, budget - 3 + 2000),
-    check("path", path, budget, budget - 1),
-    check("bundle", bundle, 2, budget + 1),
-    check("many rules", () => many_rules(100_000), 100_001, 100_000),
-    check("many names", () => many_names(20_000), budget, budget - 1),
-    check("missing keys", missing_keys, budget, 0),
-    check("plain rooms", plain_rooms, budget, budget / 2 - 1),
-  ]
-
-  if passed.has(false) { 1 } else { 0 }
+  request = Request { budget: million }
+  report([
+    check("star", limits, star, request, has_size(_, million, million - 1)),
+    check(
+      "many labels",
+      limits,
+      () => many_labels(2000),
+      request,
+      has_size(_, million, million - 3 + 2000),
+    ),
+    check("path", limits, path, request, has_size(_, million, million - 1)),
+    check("bundle", limits, bundle, request, has_size(_, 2, million + 1)),
+    check("many rules", limits, () => many_rules(100_000), request, has_size(_, 100_001, 100_000)),
+    check(
+      "named towns",
+      limits,
+      () => named_towns(20_000),
+      request,
+      has_size(_, million, million - 1),
+    ),
+    check("missing keys", limits, missing_keys, request, has_size(_, million, 0)),
+    check("plain rooms", limits, plain_rooms, request, has_size(_, million, million / 2 - 1)),
+  ])
 }

@@ -4,10 +4,9 @@ import random
 import tasks
 import ../demo/main as demo
 import ../tests/support/building { grammar_of, unnamed }
+import ./support/trial { Request, answer_within, check, exactly, is_grown, million, report }
 
-const million = 1_000_000
-
-data WrongSize { nodes: Size }
+const limits = tasks.Limits { cpu: :total(15s), memory: 2 << 30 }
 
 // The tree's sizes are all odd, and the gate's extra node makes up the even ones.
 fn gated_tree() -> Grammar {
@@ -16,20 +15,21 @@ fn gated_tree() -> Grammar {
 }
 
 // Nearly every node takes an idle step.
-fn inns() -> Grammar {
+fn splitting_links() -> Grammar {
   grammar_of(
     ["Link"],
     [unnamed("Link", 0, []), unnamed("Link", 1, []), unnamed("Link", 0, ["Link", "Link"])],
   )
 }
 
-fn many_names(count: Size) -> Grammar {
+// Each town takes an idle step, and has this many rules to choose from.
+fn idle_road(count: Size) -> Grammar {
   road = [unnamed("Road", 0, []), unnamed("Road", 0, ["Town", "Road"])]
   grammar_of(["Road"], List.filled(count, unnamed("Town", 1, [])) + road)
 }
 
 // Each placeholder leads to the next, and the last leads back to the first.
-fn ring(count: Size) -> Grammar {
+fn one_exit_ring(count: Size) -> Grammar {
   links = List.filled_by(count, n => unnamed("{n}", 1, ["{(n + 1) % count}"]))
   grammar_of(["0"], links + [unnamed("0", 0, [])])
 }
@@ -56,66 +56,48 @@ fn random_grammar(seed: Int) -> Grammar {
   grammar_of(["0", "1"], rules)
 }
 
-// Returns the number of seeds whose grammar has a graph in the range, or none if one was slow.
-fn count_grown(least_size: Int, budget: Int, max_idle_steps: Size?) -> Int? {
+// Returns whether all the random grammars answer in time, and enough of them give a graph.
+fn check_random(request: Request) -> Bool {
   var grown = 0
+  tighter = tasks.Limits { ..limits, memory: 1 << 30 }
   for seed in 0..100 {
-    size = tasks.isolated(tasks.Limits { cpu: :total(15s), memory: 1 << 30 }, () => {
-      var rng = random.new(seed)
-      grammar = random_grammar(seed)
-      grammar.grow_between(least_size, budget, () => rng.next(), max_idle_steps).nodes.size
-    }) catch e {
-      if e is graphgrammar.NoSizeInRange(_) { continue }
-      Log.line("seed {seed}, from {least_size} to {budget}: {e}")
-      return none
-    }
-
-    if least_size <= size <= budget { grown += 1 } else { return none }
+    seeded = Request { ..request, seed }
+    answer = answer_within("random", tighter, () => random_grammar(seed), seeded) else return false
+    if is_grown(answer) { grown += 1 }
   }
 
-  Console.print("{grown} random grammars from {least_size} to {budget}")
-  grown
-}
-
-// Returns whether the graph's size is in its range, and it was grown in time.
-fn check(
-  shape: Str,
-  make: concurrent fn() -> Grammar fails graphgrammar.BadRule | graphgrammar.NeverFinishes,
-  least_size: Int,
-  budget: Int,
-  time: Duration = 15s,
-  max_idle_steps: Size? = none,
-) -> Bool {
-  began = Clock.monotonic()
-  tasks.isolated(tasks.Limits { cpu: :total(time), memory: 2 << 30 }, () => {
-    var rng = random.new(1)
-    nodes = make().grow_between(least_size, budget, () => rng.next(), max_idle_steps).nodes.size
-    if nodes < least_size or nodes > budget { fail WrongSize { nodes } }
-  }) catch e {
-    Log.line("{shape}: {e}")
-    return false
-  }
-
-  Console.print("{shape}: {Clock.monotonic() - began}")
-  true
+  Console.print("{request}: {grown} random grammars gave a graph")
+  grown >= 30
 }
 
 fn main() -> u8 {
-  passed = [
-    check("exact quest", demo.quests, 1000, 1000, time: 1s),
-    check("large quest", demo.quests, 900_000, million, time: 10s),
-    check("gated tree", gated_tree, million, million),
-    check("inns", inns, million, million),
-    check("inns with no allowance", inns, 900_000, million, max_idle_steps: 0),
-    check("many names", () => many_names(20_000), million, million),
-    check("ring", () => ring(100_000), million, million),
-    check("town", () => town(300_000, [1, 3, 4]), million, million),
-    check("town with gaps", () => town(100_000, [1, 4]), 200_000, 200_000),
-    check("town with wide gaps", () => town(10_000, [1, 31, 51]), 200_000, 200_000),
-    (count_grown(10_000, 10_000, none) else 0) >= 30,
-    (count_grown(10_000, 10_000, 0) else 0) >= 30,
-    (count_grown(18_000, 20_000, 0) else 0) >= 30,
-  ]
-
-  if passed.has(false) { 1 } else { 0 }
+  wide = Request { least_size: 900_000, budget: million }
+  no_allowance = Request { ..wide, max_idle_steps: 0 }
+  report([
+    check(
+      "exact quest",
+      tasks.Limits { ..limits, cpu: :total(1s) },
+      demo.quests,
+      exactly(1000),
+      is_grown,
+    ),
+    check("large quest", tasks.Limits { ..limits, cpu: :total(10s) }, demo.quests, wide, is_grown),
+    check("gated tree", limits, gated_tree, exactly(million), is_grown),
+    check("splitting links", limits, splitting_links, exactly(million), is_grown),
+    check("links with no allowance", limits, splitting_links, no_allowance, is_grown),
+    check("idle road", limits, () => idle_road(20_000), exactly(million), is_grown),
+    check("one-exit ring", limits, () => one_exit_ring(100_000), exactly(million), is_grown),
+    check("town", limits, () => town(300_000, [1, 3, 4]), exactly(million), is_grown),
+    check("town with gaps", limits, () => town(100_000, [1, 4]), exactly(200_000), is_grown),
+    check(
+      "town with wide gaps",
+      limits,
+      () => town(10_000, [1, 31, 51]),
+      exactly(200_000),
+      is_grown,
+    ),
+    check_random(exactly(10_000)),
+    check_random(Request { ..exactly(10_000), max_idle_steps: 0 }),
+    check_random(Request { least_size: 18_000, budget: 20_000, max_idle_steps: 0 }),
+  ])
 }

@@ -1,13 +1,13 @@
 // Leaves rules out of large grammars and large graphs, in the shapes that would show quadratic
 // time.
-import graphgrammar { BadRule, Grammar, NeverFinishes, UnknownRule }
-import random
+import graphgrammar { Grammar }
 import tasks
 import ../demo/main as demo
 import ../tests/support/building { heirless_rule }
+import ./support/trial { check, exactly, is_grown, million, report }
 
-const million = 1_000_000
 const rule_count = 100_000
+const limits = tasks.Limits { cpu: :total(15s), memory: 2 << 30 }
 
 fn desert() -> Grammar { demo.quests().without(["ferry", "ambush"]) }
 
@@ -30,31 +30,10 @@ fn broken_line() -> Grammar {
   Grammar.new([:placeholder_node("a", "0")], line + ends).without(["end"])
 }
 
-// Returns whether a graph of this size was grown in time.
-fn check(
-  shape: Str,
-  make: concurrent fn() -> Grammar fails BadRule | NeverFinishes | UnknownRule,
-  size: Size,
-) -> Bool {
-  began = Clock.monotonic()
-  nodes = tasks.isolated(tasks.Limits { cpu: :total(15s), memory: 2 << 30 }, () => {
-    var rng = random.new(1)
-    make().grow_between(size, size, () => rng.next()).nodes.size
-  }) catch e {
-    Log.line("{shape}: {e}")
-    return false
-  }
-
-  Console.print("{shape}: {nodes.with_noun("node", "nodes")} in {Clock.monotonic() - began}")
-  nodes == size
-}
-
 fn main() -> u8 {
-  passed = [
-    check("desert", desert, million),
-    check("long list", long_list, 1),
-    check("broken line", broken_line, 1),
-  ]
-
-  if passed.has(false) { 1 } else { 0 }
+  report([
+    check("desert", limits, desert, exactly(million), is_grown),
+    check("long list", limits, long_list, exactly(1), is_grown),
+    check("broken line", limits, broken_line, exactly(1), is_grown),
+  ])
 }
