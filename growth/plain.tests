@@ -31,7 +31,7 @@ fn random_holes(edit rng: Rng, count: Size) -> List<Size> {
 }
 
 // Whether each placeholder can turn into each number of nodes below `end`.
-pub fn plain_sizes(plan: Plan, end: Size, has_idle_steps: Bool) -> List<List<Bool>> {
+pub fn plain_possible_sizes(plan: Plan, end: Size, has_idle_steps: Bool) -> List<List<Bool>> {
   var sizes = List.filled(plan.smallest.size, List.filled(end, false))
   loop {
     before = copy sizes

@@ -26,7 +26,7 @@ test "a size is exact up to the largest budget, and is refused after that" {
 }
 
 // Tries every production again, until none of them improves anything.
-fn plain_sizes(productions: [Production]) -> List<Size?> {
+fn plain_smallest(productions: [Production]) -> List<Size?> {
   var sizes = List<Size?>.filled(placeholder_count, none)
   loop {
     before = copy sizes
@@ -42,5 +42,5 @@ fn plain_sizes(productions: [Production]) -> List<Size?> {
 
 test "the sizes agree with a plain search" (samples: List<Sample>) {
   productions = productions_of(samples)
-  expect sizes_of(placeholder_count, productions) == plain_sizes(productions)
+  expect sizes_of(placeholder_count, productions) == plain_smallest(productions)
 }

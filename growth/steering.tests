@@ -1,7 +1,7 @@
 // Grows random grammars within random ranges, and checks each choice against the plain model.
 import random
 import ./derivation { Opening, Slot }
-import ./plain { plain_sizes, plain_totals, random_plan }
+import ./plain { plain_possible_sizes, plain_totals, random_plan }
 
 data GoesOnTooLong {}
 data Request { least_size: Int, budget: Int, idle_steps: Int }
@@ -40,7 +40,7 @@ fn check_range(seed: Int) -> Outcome {
 fn check_refusal(plan: Plan, request: Request, refusal: NoSizeInRange) {
   // No gap between sizes is wider than the dearest production.
   end = request.budget + 2 + (plan.costs.map(cost => cost.nodes).max() else 0)
-  totals = plain_sizes(plan, end, has_idle_steps: true)[plan.productions[0].placeholder]
+  totals = plain_possible_sizes(plan, end, has_idle_steps: true)[plan.productions[0].placeholder]
   possible = List.filled_by(end, size => size).filter(size => totals[size])
   expect not request.is_met(totals)
   expect refusal.below == possible.filter(size => size < request.least_size).max()
@@ -49,8 +49,8 @@ fn check_refusal(plan: Plan, request: Request, refusal: NoSizeInRange) {
 }
 
 fn check_choices(plan: Plan, request: Request, steps: [Step], numbers: [u64]) -> Outcome {
-  with_idle = plain_sizes(plan, request.budget + 1, has_idle_steps: true)
-  without_idle = plain_sizes(plan, request.budget + 1, has_idle_steps: false)
+  with_idle = plain_possible_sizes(plan, request.budget + 1, has_idle_steps: true)
+  without_idle = plain_possible_sizes(plan, request.budget + 1, has_idle_steps: false)
   var open = List<Opening>(), nodes = 0, idle_steps = 0, outcome = Outcome.within_allowance
   for at, step in steps {
     if at > 0 {

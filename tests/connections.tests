@@ -1,3 +1,4 @@
+// Checks which nodes inherit each edge.
 import graphgrammar { EdgeRule, Grammar, NodeRule, Origin, Part }
 import ./support/building { heirless_rule }
 

@@ -1,3 +1,4 @@
+// Checks the largest sizes of small grammars, and of some whose sizes are too large to count.
 import graphgrammar { Grammar }
 import ./support/building { parts, rule, tower }
 import ./support/examples { chain, inns, odd_sizes, village }

@@ -1,5 +1,5 @@
 import random
-import ../plain { plain_sizes, random_plan }
+import ../plain { plain_possible_sizes, random_plan }
 import ../samples { doublings, production }
 import ../sizes { Production }
 import ./sets/run { Run, block }
@@ -39,7 +39,11 @@ test "the sets meet the same targets as a plain search" (seed: Int, idle_steps: 
   target = Target { least, most: least + rng.below(2) * rng.below(5) }
   reach = Reach.new(plan, 0, target, idle_steps)
   end = target.most + 1 + (plan.smallest.max() else 0)
-  for placeholder, sizes in plain_sizes(plan, end, has_idle_steps: idle_steps is :allowed) {
+  for placeholder, sizes in plain_possible_sizes(
+    plan,
+    end,
+    has_idle_steps: idle_steps is :allowed,
+  ) {
     if reach.usable[placeholder].is_empty() { continue }
     can_make = sizes[plan.smallest[placeholder]..]
     for spent in 0..=least {
