@@ -13,8 +13,6 @@
 - Each replacement draws two numbers, even if there's no choice. The first picks among the open placeholders, so that none is favored for the spare room, and the second picks its rule. Each is taken modulo the number of choices or the total weight, and the rules that fit take their shares in the order that they were given.
 - The supplied numbers are used as they are, without scrambling, so that a caller can steer each choice.
 - Nothing is grown and thrown away to reach a least size, and no node is added except by a rule.
-- The budget counts finished nodes only. A fragment may be empty, which removes the placeholder.
-- Replacements have no limit, so a small budget can still fill the memory.
 - Loops and parallel edges are allowed, and equal edges aren't merged. A loop on a placeholder goes from each outgoing heir to each incoming one.
 - If a node drops its edges or vanishes, the nodes that grew along a placeholder edge that ended there stay, cut off at that end.
 - Nodes and edges are listed in the order of the replacements that made them, with the starting graph's first.
