@@ -76,9 +76,9 @@ pub spec fn stands_for(production: Production, rule: Rule, numbers: Numbers) -> 
     and production.weight == rule.weight
 }
 
-// Only the starting graph replaces nothing.
+// The starting graph, which replaces nothing, has the last number.
 pub spec fn number_of(numbers: Numbers, replaced: Placeholder?) -> Size? {
-  if replaced is some(placeholder) { numbers.get(placeholder) } else { start_number(numbers) }
+  if replaced is some(placeholder) { numbers.get(placeholder) } else { numbers.size }
 }
 
 pub spec fn are_numbers_of(holes: [Size], placeholders: [Placeholder], numbers: Numbers) -> Bool {
