@@ -3,7 +3,7 @@ import ../derivation { Opening, Progress }
 import ../plan { Plan }
 import ./chooser { Chooser }
 import ./reach { Reach }
-import ./sets/extras { Extras, Target, just }
+import ./sets/extras { Extras, Target, zero }
 import ./sets/run { Run }
 import ./tally { Tally }
 
@@ -25,7 +25,7 @@ pub fn Outlook.new(take reach: Reach, openings: [Opening]) -> Outlook {
 // What the open placeholders can add together.
 pub fn Outlook.total(self) -> [Run] { @open.total() }
 
-pub fn Outlook.can_meet(self, target: Target) -> Bool { @can_meet_with(target, just(0)) }
+pub fn Outlook.can_meet(self, target: Target) -> Bool { @can_meet_with(target, zero) }
 
 // Whether the open placeholders, with one more thing that can add `outcome`, can meet the target.
 pub fn Outlook.can_meet_with(self, target: Target, outcome: Extras) -> Bool {

@@ -1,5 +1,5 @@
 // Keeps the sum of a list of sets up to date as the list changes.
-import ./sets/extras { Extras, Scale, just }
+import ./sets/extras { Extras, Scale, zero }
 
 // A binary tree, in which node n is the sum of nodes 2n and 2n + 1. The list is at the start of its
 // second half, and the leaves after that add nothing.
@@ -9,7 +9,7 @@ pub fn Tally.new(scale: Scale, items: [Extras]) -> Tally {
   var adder = Adder { scale }, leaves = 2
   while leaves <= items.size { leaves *= 2 }
 
-  var nodes = List.filled(leaves, Extras()) + items + List.filled(leaves - items.size, just(0))
+  var nodes = List.filled(leaves, Extras()) + items + List.filled(leaves - items.size, zero)
   for at in reverse 1..leaves { nodes[at] = adder.sum(nodes[2 * at], nodes[2 * at + 1]) }
   Tally { adder, nodes, size: items.size }
 }
@@ -25,11 +25,11 @@ pub fn Tally.push(edit self, item: Extras) {
 // Moves the last item into the gap, as a List does.
 pub fn Tally.swap_remove(edit self, index: Size) {
   @set(index, @nodes[@leaf(@size - 1)])
-  @set(@size - 1, just(0))
+  @set(@size - 1, zero)
   @size -= 1
 }
 
-pub fn Tally.set(edit self, index: Size, item: Extras) {
+pub fn Tally.set(edit self, index: Size, take item: Extras) {
   require index < @size
 
   // Adding more of the same often changes nothing, and then the sums above are still right.

@@ -1,5 +1,5 @@
 import ../samples { Few }
-import ./sets/extras { Target }
+import ./sets/extras { Target, just }
 import ./sets/plain_runs { numbers_in }
 
 type Change = push(Few, Few) | remove(u8) | set(u8, Few)

@@ -24,6 +24,9 @@ pub type Extras = List<Run>
 
 pub fn just(number: Int) -> Extras { [block(number, 0)] }
 
+// Adding this changes nothing. It's needed at every step, so it's made just once.
+pub const zero: Extras = just(0)
+
 // How sets are kept, for one target and all that spending turns it into. Two things are left out:
 // - The blocks after the first number that reaches the target, which would do as well as they.
 // - Any gap that's too narrow for the target to fall into. It's filled in.
